@@ -1,0 +1,45 @@
+// Turns a suffix's number into its letters: 1 is a, 26 is z, 27 is aa and 28 is ab. Number 0 has no
+// letters, and stands for a bare key.
+
+pub fn letters(number: Int) -> Text {
+  require number >= 0
+  claim result == spelling(number)
+
+  var text = "", left = number
+  while left > 0 {
+    invariant spelling(left) + text.bytes == spelling(number)
+
+    text = "{Char(u8('a' + (left - 1) % 26))}" + text
+    left = (left - 1) / 26
+  }
+
+  text
+}
+
+// The letters are digits in base 26, where a is 1, z is 26 and there's no zero.
+pub spec fn spelling(number: Int) -> [u8] {
+  claim every letter in result { 'a' <= letter <= 'z' }
+  claim if number >= 0 { number_of(result) == number }
+
+  if number <= 0 { return [] }
+  spelling((number - 1) / 26) + [u8('a' + (number - 1) % 26)]
+}
+
+// The number of the suffix that a key ends with.
+pub spec fn number_of(key: [u8]) -> Int {
+  claim result >= 0
+
+  last = key.last() else return 0
+  if 'a' <= last <= 'z' { number_of(key[..key.size - 1]) * 26 + (last - 'a' + 1) } else { 0 }
+}
+
+pub proof fn different_numbers_have_different_letters(a: Int, b: Int) {
+  require a >= 0, b >= 0, a != b
+  claim letters(a) != letters(b)
+}
+
+pub proof fn larger_numbers_come_later(a: Int, b: Int) {
+  require 0 <= a < b
+  claim spelling(a).size < spelling(b).size
+    or (spelling(a).size == spelling(b).size and spelling(a) < spelling(b))
+}
