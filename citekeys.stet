@@ -8,9 +8,58 @@ must terminate
 
 import ./suffix
 
+// The id is the caller's own name for a work, and has to stay the same from one assignment to the
+// next.
+pub data Work { id: Text, author: Text, year: Int }
+
+// The work's key without any suffix. Works that have the same bare key make up a group.
+pub fn Work.bare_key(self) -> Text { "{@author}{@year}" }
+
+pub data RepeatedId { id: Text }
+
+RepeatedId is Shown {
+  fn text(self) -> Text { "more than one work has the id {@id}" }
+}
+
+// Returns each work's key, by its id. The letters in each group follow sort_key, and works that tie
+// stay in the order that they're listed in.
+pub fn fresh<K: Ordered, E>(
+  works: [Work],
+  sort_key: readonly fn(Work) -> K fails E,
+) -> Map<Text, Text> fails RepeatedId | E {
+  _ = distinct_ids(works)
+  sizes = group_sizes(works)
+  var keys = Map<Text, Text>(), last_numbers = Map<Text, Int>()
+  for work in works.sorted_by(sort_key) {
+    bare_key = work.bare_key()
+    number = if sizes.get(bare_key) == 1 { 0 } else { (last_numbers.get(bare_key) else 0) + 1 }
+    keys[work.id] = bare_key + suffix.letters(number)
+    last_numbers[bare_key] = number
+  }
+
+  keys
+}
+
 // Returns the letters for a suffix's number: none for 0, then a to z, aa, ab and so on.
 pub fn suffix_letters(number: Size) -> Text {
   claim result == suffix.spelling(number)
 
   suffix.letters(number)
+}
+
+fn distinct_ids(works: [Work]) -> Set<Text> fails RepeatedId {
+  var ids = Set<Text>()
+  for work in works {
+    if not ids.add(work.id) { fail RepeatedId { id: work.id } }
+  }
+
+  ids
+}
+
+// Counts the works that have each bare key.
+fn group_sizes(works: [Work]) -> Map<Text, Int> {
+  var sizes = Map<Text, Int>()
+  for work in works { sizes.increment(work.bare_key()) }
+
+  sizes
 }
