@@ -6,6 +6,7 @@ must be proved
 must only panic explicitly
 must terminate
 
+import ./register { Register }
 import ./suffix
 
 // The id is the caller's own name for a work, and has to stay the same from one assignment to the
@@ -21,13 +22,27 @@ RepeatedId is Shown {
   fn text(self) -> Text { "more than one work has the id {@id}" }
 }
 
-// Returns each work's key, by its id. The letters in each group follow sort_key, and works that tie
-// stay in the order that they're listed in.
+pub type SharedKey = register.SharedKey
+
+// new_key is none for a work that's no longer listed. Its old key may now belong to another work.
+pub data Change { id: Text, old_key: Text, new_key: Text? }
+
+// keys has each work's key, by its id. changes is in the order of the previous map, and has to be
+// applied to whole keys and in one pass, since two works may have swapped their keys.
+pub data Assignment { keys: Map<Text, Text>, changes: List<Change> }
+
+// Gives every work a key, whatever it had before. The letters in each group follow sort_key, and
+// works that tie stay in the order that they're listed in. previous is only used to list the
+// changes, and is empty the first time.
 pub fn fresh<K: Ordered, E>(
   works: [Work],
+  previous: Map<Text, Text>,
   sort_key: readonly fn(Work) -> K fails E,
-) -> Map<Text, Text> fails RepeatedId | E {
+) -> Assignment fails RepeatedId | SharedKey | E {
   _ = distinct_ids(works)
+
+  // No find-and-replace could tell apart the citations of two works that shared a key.
+  _ = Register.of(previous)
   sizes = group_sizes(works)
   var keys = Map<Text, Text>(), last_numbers = Map<Text, Int>()
   for work in works.sorted_by(sort_key) {
@@ -37,7 +52,8 @@ pub fn fresh<K: Ordered, E>(
     last_numbers[bare_key] = number
   }
 
-  keys
+  changes = changes_between(previous, keys)
+  Assignment { keys, changes }
 }
 
 // Returns the letters for a suffix's number: none for 0, then a to z, aa, ab and so on.
@@ -62,4 +78,14 @@ fn group_sizes(works: [Work]) -> Map<Text, Int> {
   for work in works { sizes.increment(work.bare_key()) }
 
   sizes
+}
+
+fn changes_between(previous: Map<Text, Text>, keys: Map<Text, Text>) -> List<Change> {
+  var changes = List<Change>()
+  for id, old_key in previous {
+    new_key = keys.get(id)
+    if new_key != old_key { changes.push(Change { id, old_key, new_key }) }
+  }
+
+  changes
 }

@@ -6,31 +6,38 @@ fn by_id(work: Work) -> Text { work.id }
 
 fn key_map(take pairs: List<(Text, Text)>) -> Map<Text, Text> { Map.of_pairs(pairs) }
 
+fn first_keys<K: Ordered, E>(
+  works: [Work],
+  sort_key: readonly fn(Work) -> K fails E,
+) -> Map<Text, Text> {
+  fresh(works, Map(), sort_key).keys
+}
+
 test "letters follow the sort key, and not the order of the list" {
   months = Map.of_pairs([("bees", 9), ("moths", 2), ("wasps", 5)])
-  keys = fresh([lee("bees"), lee("moths"), lee("wasps")], work => months[work.id])
+  keys = first_keys([lee("bees"), lee("moths"), lee("wasps")], work => months[work.id])
   expect keys == key_map([("moths", "Lee2019a"), ("wasps", "Lee2019b"), ("bees", "Lee2019c")])
 }
 
 test "a work alone in its group has no suffix" {
   works = [lee("ants"), Work { ..lee("bees"), year: 2020 }, Work { ..lee("moths"), author: "lee" }]
-  expect fresh(works, by_id)
+  expect first_keys(works, by_id)
     == key_map([("ants", "Lee2019"), ("bees", "Lee2020"), ("moths", "lee2019")])
 }
 
 test "works that tie stay in the order of the list" {
-  expect fresh([lee("wasps"), lee("ants")], _ => 0)
+  expect first_keys([lee("wasps"), lee("ants")], _ => 0)
     == key_map([("wasps", "Lee2019a"), ("ants", "Lee2019b")])
 }
 
 test "letters carry on past z" {
-  keys = fresh(List.filled_by(28, n => lee((n + 1).zero_pad(2))), by_id)
+  keys = first_keys(List.filled_by(28, n => lee((n + 1).zero_pad(2))), by_id)
   expect keys["26"] == "Lee2019z" and keys["27"] == "Lee2019aa" and keys["28"] == "Lee2019ab"
 }
 
 test "authors and years that read the same are one group" {
   works = [Work { id: "1", author: "R2", year: 19 }, Work { id: "2", author: "R", year: 219 }]
-  expect fresh(works, by_id) == key_map([("1", "R219a"), ("2", "R219b")])
+  expect first_keys(works, by_id) == key_map([("1", "R219a"), ("2", "R219b")])
 }
 
 test "any author and year make a key" {
@@ -40,14 +47,14 @@ test "any author and year make a key" {
     Work { id: "3", author: "", year: 0 },
   ]
 
-  expect fresh(works, by_id) == key_map([("1", "Plato-380"), ("2", "de Brún2019"), ("3", "0")])
+  expect first_keys(works, by_id) == key_map([("1", "Plato-380"), ("2", "de Brún2019"), ("3", "0")])
 }
 
-expect fresh([], by_id).is_empty()
+expect first_keys([], by_id).is_empty()
 
 test "an id that's listed twice is refused" {
   works = [lee("ants"), lee("bees"), Work { ..lee("ants"), year: 2020 }]
-  expect fresh(works, by_id) fails RepeatedId { id: "ants" }
+  expect first_keys(works, by_id) fails RepeatedId { id: "ants" }
   expect "{RepeatedId { id: "ants" }}" == "more than one work has the id ants"
 }
 
@@ -56,16 +63,44 @@ data Undated { id: Text }
 test "a sort key's own failure reaches the caller" {
   months = Map.of_pairs([("ants", 9)])
   works = [lee("ants"), lee("bees")]
-  expect fresh(works, work => months.get(work.id) else fail Undated { id: work.id }) fails Undated {
-    id: "bees",
-  }
+  expect first_keys(works, work => months.get(work.id)
+    else fail Undated { id: work.id }) fails Undated { id: "bees" }
 }
 
 test "a sort key can be a borrowed title, a tuple or a float" {
   titles = key_map([("ants", "Zoology"), ("bees", "Apiaries")])
   works = [lee("ants"), lee("bees")]
   expected = key_map([("bees", "Lee2019a"), ("ants", "Lee2019b")])
-  expect fresh(works, work => titles[work.id][..]) == expected
-  expect fresh(works, work => (work.year, titles[work.id])) == expected
-  expect fresh(works, work => if work.id == "ants" { 0.0 / 0.0 } else { 1.5 }) == expected
+  expect first_keys(works, work => titles[work.id][..]) == expected
+  expect first_keys(works, work => (work.year, titles[work.id])) == expected
+  expect first_keys(works, work => if work.id == "ants" { 0.0 / 0.0 } else { 1.5 }) == expected
+}
+
+test "the changes list the keys that moved, and not those that stayed or are new" {
+  previous = key_map([("bees", "Lee2019a"), ("ants", "Lee2019b"), ("moths", "Lee2019c")])
+  expect fresh([lee("ants"), lee("bees"), lee("moths"), lee("wasps")], previous, by_id).changes == [
+    Change { id: "bees", old_key: "Lee2019a", new_key: "Lee2019b" },
+    Change { id: "ants", old_key: "Lee2019b", new_key: "Lee2019a" },
+  ]
+}
+
+test "a fresh assignment drops a work that's no longer listed, and says so" {
+  assignment = fresh([lee("bees")], key_map([("ants", "Lee2019"), ("bees", "Lee2019a")]), by_id)
+  expect assignment.keys == key_map([("bees", "Lee2019")])
+  expect assignment.changes == [
+    Change { id: "ants", old_key: "Lee2019", new_key: none },
+    Change { id: "bees", old_key: "Lee2019a", new_key: "Lee2019" },
+  ]
+}
+
+test "a previous map in which two works share a key is refused" {
+  previous = key_map([("ants", "Lee2019"), ("bees", "Lee2019")])
+  problem = SharedKey { key: "Lee2019", first_id: "ants", second_id: "bees" }
+  expect fresh([lee("ants")], previous, by_id) fails SharedKey {
+    key: "Lee2019",
+    first_id: "ants",
+    second_id: "bees",
+  }
+
+  expect "{problem}" == "the works ants and bees both had the key Lee2019"
 }
