@@ -31,6 +31,25 @@ pub data Change { id: Text, old_key: Text, new_key: Text? }
 // applied to whole keys and in one pass, since two works may have swapped their keys.
 pub data Assignment { keys: Map<Text, Text>, changes: List<Change> }
 
+// Keeps every key in previous, even that of a work that's no longer listed, so there are never any
+// changes. New works take the first letters that are free, in the order of sort_key, which is only
+// asked about those works.
+pub fn stable<K: Ordered, E>(
+  works: [Work],
+  previous: Map<Text, Text>,
+  sort_key: readonly fn(Work) -> K fails E,
+) -> Assignment fails RepeatedId | SharedKey | E {
+  ids = distinct_ids(works)
+  var register = Register.of(previous)
+  sizes = group_sizes(works, ids, previous)
+  for work in works.filter(work => not previous.has(work.id)).sorted_by(sort_key) {
+    bare_key = work.bare_key()
+    register.add(work.id, bare_key, is_alone: sizes.get(bare_key) == 1)
+  }
+
+  Assignment { keys: register.keys, changes: [] }
+}
+
 // Gives every work a key, whatever it had before. The letters in each group follow sort_key, and
 // works that tie stay in the order that they're listed in. previous is only used to list the
 // changes, and is empty the first time.
@@ -39,19 +58,10 @@ pub fn fresh<K: Ordered, E>(
   previous: Map<Text, Text>,
   sort_key: readonly fn(Work) -> K fails E,
 ) -> Assignment fails RepeatedId | SharedKey | E {
-  _ = distinct_ids(works)
-
   // No find-and-replace could tell apart the citations of two works that shared a key.
   _ = Register.of(previous)
-  sizes = group_sizes(works)
-  var keys = Map<Text, Text>(), last_numbers = Map<Text, Int>()
-  for work in works.sorted_by(sort_key) {
-    bare_key = work.bare_key()
-    number = if sizes.get(bare_key) == 1 { 0 } else { (last_numbers.get(bare_key) else 0) + 1 }
-    keys[work.id] = bare_key + suffix.letters(number)
-    last_numbers[bare_key] = number
-  }
 
+  keys = stable(works, Map(), sort_key).keys
   changes = changes_between(previous, keys)
   Assignment { keys, changes }
 }
@@ -72,10 +82,13 @@ fn distinct_ids(works: [Work]) -> Set<Text> fails RepeatedId {
   ids
 }
 
-// Counts the works that have each bare key.
-fn group_sizes(works: [Work]) -> Map<Text, Int> {
+// Counts the works that have each bare key. One that's only in previous counts by its old key.
+fn group_sizes(works: [Work], ids: Set<Text>, previous: Map<Text, Text>) -> Map<Text, Int> {
   var sizes = Map<Text, Int>()
   for work in works { sizes.increment(work.bare_key()) }
+  for id, key in previous {
+    if not ids.has(id) { sizes.increment(suffix.strip(key)) }
+  }
 
   sizes
 }

@@ -104,3 +104,67 @@ test "a previous map in which two works share a key is refused" {
 
   expect "{problem}" == "the works ants and bees both had the key Lee2019"
 }
+
+// Returns the keys that stable mode adds, having checked that it left the old ones alone.
+fn added_keys(works: [Work], take old_pairs: List<(Text, Text)>) -> Map<Text, Text> {
+  previous = key_map(old_pairs)
+  assignment = stable(works, previous, by_id)
+  expect assignment.changes.is_empty()
+  expect assignment.keys.filter((id, _) => previous.has(id)) == previous
+  assignment.keys.filter((id, _) => not previous.has(id))
+}
+
+test "new works take the next letters, even if they sort before the old ones" {
+  works = [lee("moths"), lee("wasps"), lee("bees"), lee("ants")]
+  added = added_keys(works, [("moths", "Lee2019a"), ("wasps", "Lee2019b")])
+  expect added == key_map([("ants", "Lee2019c"), ("bees", "Lee2019d")])
+}
+
+test "a bare key stays bare when its group grows" {
+  added = added_keys([lee("ants"), lee("bees")], [("bees", "Lee2019")])
+  expect added == key_map([("ants", "Lee2019a")])
+}
+
+test "a new work that's alone in its group has no suffix" {
+  works = [lee("ants"), Work { ..lee("bees"), year: 2020 }]
+  expect added_keys(works, [("ants", "Lee2019b")]) == key_map([("bees", "Lee2020")])
+}
+
+test "new works fill the gaps between old letters, and step over handwritten keys" {
+  works = [lee("ants"), lee("bees")]
+  added = added_keys(works, [
+    ("x", "Lee2019a"),
+    ("y", "Lee2019c"),
+    ("z", "Lee2019deeplearningforinsects"),
+  ])
+  expect added == key_map([("ants", "Lee2019b"), ("bees", "Lee2019d")])
+}
+
+test "a work that's no longer listed keeps its key, and its place in its group" {
+  expect added_keys([lee("ants")], [("gone", "Lee2019")]) == key_map([("ants", "Lee2019a")])
+  expect added_keys([lee("ants")], [("gone", "Lee2019a")]) == key_map([("ants", "Lee2019b")])
+}
+
+test "a work whose year was corrected keeps its key, and joins its new group" {
+  works = [Work { ..lee("moved"), year: 2020 }, lee("ants"), Work { ..lee("bees"), year: 2020 }]
+  expect added_keys(works, [("moved", "Lee2019")])
+    == key_map([("ants", "Lee2019a"), ("bees", "Lee2020a")])
+  expect added_keys(works, [("moved", "Lee2019a")])
+    == key_map([("ants", "Lee2019"), ("bees", "Lee2020a")])
+}
+
+test "stable mode only asks for the sort keys of new works" {
+  months = Map.of_pairs([("ants", 9), ("bees", 2)])
+  works = [lee("old"), lee("ants"), lee("bees")]
+  keys = stable(works, key_map([("old", "Lee2019")]), work => months[work.id]).keys
+  expect keys == key_map([("old", "Lee2019"), ("bees", "Lee2019a"), ("ants", "Lee2019b")])
+}
+
+test "stable mode refuses a repeated id or a shared key" {
+  expect stable(
+    [lee("ants"), lee("ants")],
+    key_map([("ants", "Lee2019")]),
+    by_id,
+  ) fails RepeatedId { id: "ants" }
+  expect stable([], key_map([("ants", "X"), ("bees", "X")]), by_id) fails SharedKey { key: "X", .. }
+}

@@ -16,6 +16,11 @@ pub fn letters(number: Int) -> Text {
   text
 }
 
+const lowercase = ascii_set("abcdefghijklmnopqrstuvwxyz")
+
+// Returns a key without its suffix. A year ends in a digit, so this never reaches the author.
+pub fn strip(key: Str) -> Str { key.trim_end_chars(lowercase) }
+
 // The letters are digits in base 26, where a is 1, z is 26 and there's no zero.
 pub spec fn spelling(number: Int) -> [u8] {
   claim every letter in result { 'a' <= letter <= 'z' }

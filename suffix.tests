@@ -20,3 +20,6 @@ test "every suffix of up to three letters comes in its turn" {
   expect expected.size == 18_278
   for at, suffix in expected { expect letters(at + 1) == suffix }
 }
+
+expect strip("Lee2019ab") == "Lee2019"
+expect strip("lee2019") == "lee2019"
