@@ -39,15 +39,26 @@ pub fn stable<K: Ordered, E>(
   previous: Map<Text, Text>,
   sort_key: readonly fn(Work) -> K fails E,
 ) -> Assignment fails RepeatedId | SharedKey | E {
-  ids = distinct_ids(works)
-  var register = Register.of(previous)
-  sizes = group_sizes(works, ids, previous)
-  for work in works.filter(work => not previous.has(work.id)).sorted_by(sort_key) {
-    bare_key = work.bare_key()
-    register.add(work.id, bare_key, is_alone: sizes.get(bare_key) == 1)
+  claim if succeeds { register.are_unique(result.keys) }
+  claim if succeeds {
+    every id, key in previous { result.keys.get(id) == key }
   }
 
-  Assignment { keys: register.keys, changes: [] }
+  claim if succeeds {
+    every id: Text {
+      result.keys.has(id) == (previous.has(id) or is_listed(works, id))
+    }
+  }
+
+  claim if succeeds { result.changes.is_empty() }
+
+  ids = distinct_ids(works)
+  var given = Register.of(previous)
+  new_works = works.filter(work => not previous.has(work.id)).sorted_by(sort_key)
+  prove every work in new_works { works.has(work) and not previous.has(work.id) }
+  prove every work in works { previous.has(work.id) or new_works.has(work) }
+  add_in_order(edit given, new_works, group_sizes(works, ids, previous))
+  Assignment { keys: given.keys, changes: [] }
 }
 
 // Gives every work a key, whatever it had before. The letters in each group follow sort_key, and
@@ -58,6 +69,11 @@ pub fn fresh<K: Ordered, E>(
   previous: Map<Text, Text>,
   sort_key: readonly fn(Work) -> K fails E,
 ) -> Assignment fails RepeatedId | SharedKey | E {
+  claim if succeeds { register.are_unique(result.keys) }
+  claim if succeeds {
+    every id: Text { result.keys.has(id) == is_listed(works, id) }
+  }
+
   // No find-and-replace could tell apart the citations of two works that shared a key.
   _ = Register.of(previous)
 
@@ -74,6 +90,11 @@ pub fn suffix_letters(number: Size) -> Text {
 }
 
 fn distinct_ids(works: [Work]) -> Set<Text> fails RepeatedId {
+  claim fails == not works.all_distinct(work => work.id)
+  claim if succeeds {
+    every id: Text { result.has(id) == is_listed(works, id) }
+  }
+
   var ids = Set<Text>()
   for work in works {
     if not ids.add(work.id) { fail RepeatedId { id: work.id } }
@@ -93,6 +114,25 @@ fn group_sizes(works: [Work], ids: Set<Text>, previous: Map<Text, Text>) -> Map<
   sizes
 }
 
+fn add_in_order(edit given: Register, new_works: [Work], sizes: Map<Text, Int>) {
+  proved require new_works.all_distinct(work => work.id)
+  proved require every work in new_works { not given.keys.has(work.id) }
+  claim every id, key in old given.keys { given.keys.get(id) == key }
+  claim every id: Text {
+    given.keys.has(id) == ((old given.keys).has(id) or is_listed(new_works, id))
+  }
+
+  for at, work in new_works {
+    invariant every id, key in old given.keys { given.keys.get(id) == key }
+    invariant every id: Text {
+      given.keys.has(id) == ((old given.keys).has(id) or is_listed(new_works[..at], id))
+    }
+
+    bare_key = work.bare_key()
+    given.add(work.id, bare_key, is_alone: sizes.get(bare_key) == 1)
+  }
+}
+
 fn changes_between(previous: Map<Text, Text>, keys: Map<Text, Text>) -> List<Change> {
   var changes = List<Change>()
   for id, old_key in previous {
@@ -101,4 +141,8 @@ fn changes_between(previous: Map<Text, Text>, keys: Map<Text, Text>) -> List<Cha
   }
 
   changes
+}
+
+spec fn is_listed(works: [Work], id: Text) -> Bool {
+  any work in works { work.id == id }
 }

@@ -17,13 +17,25 @@ pub type Register {
 
   // For each bare key, the suffixes from 1 up to this number are all taken. Without it, a large
   // group would take quadratic time.
-  taken_up_to: Map<Text, Size>,
+  taken_up_to: Map<Text, Int>,
 }
+  claim every id, key in @keys { @holders.get(key) == id }
+  claim every key, id in @holders { @keys.get(id) == key }
+  claim every bare_key, last in @taken_up_to { last >= 0 and all_taken(@keys, bare_key, last) }
 
 pub fn Register.of(keys: Map<Text, Text>) -> Register fails SharedKey {
+  claim fails == not are_unique(keys)
+  claim if succeeds { identical(result.keys, keys) }
+
   var holders = Map<Text, Text>()
   for id, key in keys {
-    if holders.get(key) is some(first_id) { fail SharedKey { key, first_id, second_id: id } }
+    invariant every held, holder in holders { keys.get(holder) == held and not _rest.has(holder) }
+
+    if holders.get(key) is some(first_id) {
+      prove first_id != id and keys.get(first_id) == key
+      fail SharedKey { key, first_id, second_id: id }
+    }
+
     holders[key] = id
   }
 
@@ -33,6 +45,10 @@ pub fn Register.of(keys: Map<Text, Text>) -> Register fails SharedKey {
 // Gives a new work the bare key if it's alone in its group and that key is free, and otherwise the
 // first letters that are free.
 pub fn Register.add(edit self, id: Str, bare_key: Str, is_alone: Bool) {
+  proved require not @keys.has(id)
+  claim @keys.has(id)
+  claim every other: Text { other == id or @keys.get(other) == (old @keys).get(other) }
+
   var key: Text = bare_key
   if not is_alone or @holders.has(key) {
     number = @first_free_number(bare_key)
@@ -45,8 +61,46 @@ pub fn Register.add(edit self, id: Str, bare_key: Str, is_alone: Bool) {
 }
 
 fn Register.first_free_number(self, bare_key: Str) -> Int {
+  claim result >= 1 and all_taken(@keys, bare_key, result - 1)
+  claim not is_taken(@keys, bare_key.bytes + suffix.spelling(result))
+
+  proof taken_are_few(@keys, bare_key, @taken_up_to.get(bare_key) else 0)
   var number = (@taken_up_to.get(bare_key) else 0) + 1
-  while @holders.has(bare_key + suffix.letters(number)) { number += 1 }
+  while @holders.has(bare_key + suffix.letters(number)) {
+    invariant number >= 1 and all_taken(@keys, bare_key, number - 1)
+    decreases @keys.size + 1 - number
+
+    proof taken_are_few(@keys, bare_key, number)
+    number += 1
+  }
 
   number
+}
+
+// No two works share a key.
+pub spec fn are_unique(keys: Map<Text, Text>) -> Bool {
+  every id, key in keys {
+    every other_id, other_key in keys { id == other_id or key != other_key }
+  }
+}
+
+pub spec fn is_taken(keys: Map<Text, Text>, key: [u8]) -> Bool {
+  any _, held in keys { held.bytes == key }
+}
+
+// The suffixes from 1 to last are all taken.
+pub spec fn all_taken(keys: Map<Text, Text>, bare_key: [u8], last: Int) -> Bool {
+  every number in 1..=last { is_taken(keys, bare_key + suffix.spelling(number)) }
+}
+
+// Each suffix that's taken needs a work of its own, which is why the search for a free one ends.
+proof fn taken_are_few(keys: Map<Text, Text>, bare_key: [u8], last: Int) {
+  require last >= 0, all_taken(keys, bare_key, last)
+  claim last <= keys.size
+
+  pigeonhole(
+    range_list(1, last + 1),
+    number => bare_key + suffix.spelling(number),
+    keys.values().map(key => key.bytes),
+  )
 }
