@@ -39,6 +39,8 @@ pub fn stable<K: Ordered, E>(
   previous: Map<Text, Text>,
   sort_key: readonly fn(Work) -> K fails E,
 ) -> Assignment fails RepeatedId | SharedKey | E {
+  claim if succeeds { is_valid_input(works, previous) }
+  claim if fails RepeatedId(_) or fails SharedKey(_) { not is_valid_input(works, previous) }
   claim if succeeds { register.are_unique(result.keys) }
   claim if succeeds {
     every id, key in previous { result.keys.get(id) == key }
@@ -69,10 +71,14 @@ pub fn fresh<K: Ordered, E>(
   previous: Map<Text, Text>,
   sort_key: readonly fn(Work) -> K fails E,
 ) -> Assignment fails RepeatedId | SharedKey | E {
+  claim if succeeds { is_valid_input(works, previous) }
+  claim if fails RepeatedId(_) or fails SharedKey(_) { not is_valid_input(works, previous) }
   claim if succeeds { register.are_unique(result.keys) }
   claim if succeeds {
     every id: Text { result.keys.has(id) == is_listed(works, id) }
   }
+
+  claim if succeeds { lists_the_changes(result.changes, previous, result.keys) }
 
   // No find-and-replace could tell apart the citations of two works that shared a key.
   _ = Register.of(previous)
@@ -134,6 +140,8 @@ fn add_in_order(edit given: Register, new_works: [Work], sizes: Map<Text, Int>) 
 }
 
 fn changes_between(previous: Map<Text, Text>, keys: Map<Text, Text>) -> List<Change> {
+  claim lists_the_changes(result, previous, keys)
+
   var changes = List<Change>()
   for id, old_key in previous {
     new_key = keys.get(id)
@@ -145,4 +153,25 @@ fn changes_between(previous: Map<Text, Text>, keys: Map<Text, Text>) -> List<Cha
 
 spec fn is_listed(works: [Work], id: Text) -> Bool {
   any work in works { work.id == id }
+}
+
+// Each key that changed is listed once, with what it became, and nothing else is listed.
+pub spec fn lists_the_changes(
+  changes: [Change],
+  previous: Map<Text, Text>,
+  keys: Map<Text, Text>,
+) -> Bool {
+  changes.all_distinct(change => change.id)
+    and (every change in changes {
+      previous.get(change.id) == change.old_key
+        and keys.get(change.id) == change.new_key
+        and change.new_key != change.old_key
+    })
+    and every id, old_key in previous {
+      keys.get(id) == old_key or any change in changes { change.id == id }
+    }
+}
+
+pub spec fn is_valid_input(works: [Work], previous: Map<Text, Text>) -> Bool {
+  works.all_distinct(work => work.id) and register.are_unique(previous)
 }
