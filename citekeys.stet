@@ -14,7 +14,11 @@ import ./suffix
 pub data Work { id: Text, author: Text, year: Int }
 
 // The work's key without any suffix. Works that have the same bare key make up a group.
-pub fn Work.bare_key(self) -> Text { "{@author}{@year}" }
+pub fn Work.bare_key(self) -> Text {
+  claim result == group_of(self) and suffix.ends_in_digit(result)
+
+  "{@author}{@year}"
+}
 
 pub data RepeatedId { id: Text }
 
@@ -53,6 +57,9 @@ pub fn stable<K: Ordered, E>(
   }
 
   claim if succeeds { result.changes.is_empty() }
+  claim if succeeds {
+    every work in works { previous.has(work.id) or has_next_key(result.keys, work) }
+  }
 
   ids = distinct_ids(works)
   var given = Register.of(previous)
@@ -76,6 +83,10 @@ pub fn fresh<K: Ordered, E>(
   claim if succeeds { register.are_unique(result.keys) }
   claim if succeeds {
     every id: Text { result.keys.has(id) == is_listed(works, id) }
+  }
+
+  claim if succeeds {
+    every work in works { has_next_key(result.keys, work) }
   }
 
   claim if succeeds { lists_the_changes(result.changes, previous, result.keys) }
@@ -128,7 +139,10 @@ fn add_in_order(edit given: Register, new_works: [Work], sizes: Map<Text, Int>) 
     given.keys.has(id) == ((old given.keys).has(id) or is_listed(new_works, id))
   }
 
+  claim every work in new_works { has_next_key(given.keys, work) }
+
   for at, work in new_works {
+    invariant every done in new_works[..at] { has_next_key(given.keys, done) }
     invariant every id, key in old given.keys { given.keys.get(id) == key }
     invariant every id: Text {
       given.keys.has(id) == ((old given.keys).has(id) or is_listed(new_works[..at], id))
@@ -174,4 +188,11 @@ pub spec fn lists_the_changes(
 
 pub spec fn is_valid_input(works: [Work], previous: Map<Text, Text>) -> Bool {
   works.all_distinct(work => work.id) and register.are_unique(previous)
+}
+
+pub spec fn group_of(work: Work) -> [u8] { work.author.bytes + signed_decimal(work.year) }
+
+// The work's key is its author, its year and a suffix, and no earlier letters are free.
+pub spec fn has_next_key(keys: Map<Text, Text>, work: Work) -> Bool {
+  keys.get(work.id) is some(key) and register.is_next_key(keys, group_of(work), key)
 }

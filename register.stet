@@ -46,12 +46,18 @@ pub fn Register.of(keys: Map<Text, Text>) -> Register fails SharedKey {
 // first letters that are free.
 pub fn Register.add(edit self, id: Str, bare_key: Str, is_alone: Bool) {
   proved require not @keys.has(id)
-  claim @keys.has(id)
+  proved require suffix.ends_in_digit(bare_key)
+  claim @keys.get(id) is some(key)
+    and is_next_key(@keys, bare_key, key)
+    and not is_taken(old @keys, key)
+  claim (suffix.number_of(@keys[id]) == 0) == (is_alone and not is_taken(old @keys, bare_key))
   claim every other: Text { other == id or @keys.get(other) == (old @keys).get(other) }
 
   var key: Text = bare_key
+  proof suffix.number_reads_back_from_key(bare_key, 0)
   if not is_alone or @holders.has(key) {
     number = @first_free_number(bare_key)
+    proof suffix.number_reads_back_from_key(bare_key, number)
     key += suffix.letters(number)
     @taken_up_to[bare_key] = number
   }
@@ -91,6 +97,12 @@ pub spec fn is_taken(keys: Map<Text, Text>, key: [u8]) -> Bool {
 // The suffixes from 1 to last are all taken.
 pub spec fn all_taken(keys: Map<Text, Text>, bare_key: [u8], last: Int) -> Bool {
   every number in 1..=last { is_taken(keys, bare_key + suffix.spelling(number)) }
+}
+
+// The key is the bare key and a suffix, and no earlier letters are free.
+pub spec fn is_next_key(keys: Map<Text, Text>, bare_key: [u8], key: [u8]) -> Bool {
+  number = suffix.number_of(key)
+  key == bare_key + suffix.spelling(number) and all_taken(keys, bare_key, number)
 }
 
 // Each suffix that's taken needs a work of its own, which is why the search for a free one ends.

@@ -38,6 +38,19 @@ pub spec fn number_of(key: [u8]) -> Int {
   if 'a' <= last <= 'z' { number_of(key[..key.size - 1]) * 26 + (last - 'a' + 1) } else { 0 }
 }
 
+pub spec fn ends_in_digit(text: [u8]) -> Bool {
+  text.size > 0 and '0' <= text[text.size - 1] <= '9'
+}
+
+// A suffix can't run into the year before it.
+pub proof fn number_reads_back_from_key(bare_key: [u8], number: Int) {
+  require ends_in_digit(bare_key), number >= 0
+  claim number_of(bare_key + spelling(number)) == number
+  claim ends_in_digit(bare_key + spelling(number)) == (number == 0)
+
+  if number > 0 { number_reads_back_from_key(bare_key, (number - 1) / 26) }
+}
+
 pub proof fn different_numbers_have_different_letters(a: Int, b: Int) {
   require a >= 0, b >= 0, a != b
   claim letters(a) != letters(b)
