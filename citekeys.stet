@@ -61,12 +61,21 @@ pub fn stable<K: Ordered, E>(
     every work in works { previous.has(work.id) or has_next_key(result.keys, work) }
   }
 
+  claim if succeeds {
+    every work in works {
+      if not previous.has(work.id) {
+        (number_in(result.keys, work) == 0)
+          == (is_alone(work, works, previous) and not register.is_taken(previous, group_of(work)))
+      }
+    }
+  }
+
   ids = distinct_ids(works)
   var given = Register.of(previous)
   new_works = works.filter(work => not previous.has(work.id)).sorted_by(sort_key)
   prove every work in new_works { works.has(work) and not previous.has(work.id) }
   prove every work in works { previous.has(work.id) or new_works.has(work) }
-  add_in_order(edit given, new_works, group_sizes(works, ids, previous))
+  add_in_order(edit given, new_works, lone_ids(works, ids, previous))
   Assignment { keys: given.keys, changes: [] }
 }
 
@@ -87,6 +96,12 @@ pub fn fresh<K: Ordered, E>(
 
   claim if succeeds {
     every work in works { has_next_key(result.keys, work) }
+  }
+
+  claim if succeeds {
+    every work in works {
+      (number_in(result.keys, work) == 0) == is_only_one_listed(work, works)
+    }
   }
 
   claim if succeeds { lists_the_changes(result.changes, previous, result.keys) }
@@ -120,18 +135,83 @@ fn distinct_ids(works: [Work]) -> Set<Text> fails RepeatedId {
   ids
 }
 
-// Counts the works that have each bare key. One that's only in previous counts by its old key.
-fn group_sizes(works: [Work], ids: Set<Text>, previous: Map<Text, Text>) -> Map<Text, Int> {
+// Returns the ids of the works that are alone in their groups.
+fn lone_ids(works: [Work], ids: Set<Text>, previous: Map<Text, Text>) -> Set<Text> {
+  proved require works.all_distinct(work => work.id)
+  proved require every id: Text { ids.has(id) == is_listed(works, id) }
+  claim every work in works { result.has(work.id) == is_alone(work, works, previous) }
+
+  sizes = group_sizes(works)
+  unlisted = unlisted_groups(ids, previous)
+  var lone = Set<Text>()
+  for at, work in works {
+    invariant every i, other in works {
+      lone.has(other.id) == (i < at and is_alone(other, works, previous))
+    }
+
+    bare_key = work.bare_key()
+    prove (sizes.get(bare_key) == 1)
+      == every other in works { other.id == work.id or group_of(other) != group_of(work) }
+    prove unlisted.has(bare_key) == any id, key in previous {
+      not is_listed(works, id) and suffix.is_in_group(key, group_of(work))
+    }
+
+    if sizes.get(bare_key) == 1 and not unlisted.has(bare_key) { lone.add(work.id) }
+  }
+
+  lone
+}
+
+// Counts the works that have each bare key.
+fn group_sizes(works: [Work]) -> Map<Text, Int> {
+  claim every bare_key: Text {
+    (result.get(bare_key) else 0) == works.count(work => group_of(work) == bare_key)
+  }
+
   var sizes = Map<Text, Int>()
-  for work in works { sizes.increment(work.bare_key()) }
-  for id, key in previous {
-    if not ids.has(id) { sizes.increment(suffix.strip(key)) }
+  for at, work in works {
+    invariant every bare_key: Text {
+      (sizes.get(bare_key) else 0) == works[..at].count(other => group_of(other) == bare_key)
+    }
+
+    sizes.increment(work.bare_key())
   }
 
   sizes
 }
 
-fn add_in_order(edit given: Register, new_works: [Work], sizes: Map<Text, Int>) {
+// Returns the bare keys of the works that are in previous, but are no longer listed.
+fn unlisted_groups(ids: Set<Text>, previous: Map<Text, Text>) -> Set<Text> {
+  claim every bare_key: Text {
+    if suffix.ends_in_digit(bare_key) {
+      result.has(bare_key)
+        == any id, key in previous { not ids.has(id) and suffix.is_in_group(key, bare_key) }
+    }
+  }
+
+  var groups = Set<Text>()
+  for id, key in previous {
+    invariant every bare_key: Text {
+      if suffix.ends_in_digit(bare_key) {
+        groups.has(bare_key) == any seen, seen_key in previous {
+          not _rest.has(seen) and not ids.has(seen) and suffix.is_in_group(seen_key, bare_key)
+        }
+      }
+    }
+
+    if not ids.has(id) { groups.add(suffix.strip(key)) }
+  }
+
+  groups
+}
+
+fn add_in_order(edit given: Register, new_works: [Work], lone: Set<Text>) {
+  proved require every work in new_works {
+    every other in new_works {
+      if lone.has(work.id) and other.id != work.id { group_of(other) != group_of(work) }
+    }
+  }
+
   proved require new_works.all_distinct(work => work.id)
   proved require every work in new_works { not given.keys.has(work.id) }
   claim every id, key in old given.keys { given.keys.get(id) == key }
@@ -140,16 +220,24 @@ fn add_in_order(edit given: Register, new_works: [Work], sizes: Map<Text, Int>) 
   }
 
   claim every work in new_works { has_next_key(given.keys, work) }
+  claim every work in new_works {
+    (number_in(given.keys, work) == 0)
+      == (lone.has(work.id) and not register.is_taken(old given.keys, group_of(work)))
+  }
 
   for at, work in new_works {
+    invariant every done in new_works[..at] {
+      (number_in(given.keys, done) == 0)
+        == (lone.has(done.id) and not register.is_taken(old given.keys, group_of(done)))
+    }
+
     invariant every done in new_works[..at] { has_next_key(given.keys, done) }
     invariant every id, key in old given.keys { given.keys.get(id) == key }
     invariant every id: Text {
       given.keys.has(id) == ((old given.keys).has(id) or is_listed(new_works[..at], id))
     }
 
-    bare_key = work.bare_key()
-    given.add(work.id, bare_key, is_alone: sizes.get(bare_key) == 1)
+    given.add(work.id, work.bare_key(), is_alone: lone.has(work.id))
   }
 }
 
@@ -195,4 +283,20 @@ pub spec fn group_of(work: Work) -> [u8] { work.author.bytes + signed_decimal(wo
 // The work's key is its author, its year and a suffix, and no earlier letters are free.
 pub spec fn has_next_key(keys: Map<Text, Text>, work: Work) -> Bool {
   keys.get(work.id) is some(key) and register.is_next_key(keys, group_of(work), key)
+}
+
+// The number of the work's suffix, which is 0 for a bare key.
+pub spec fn number_in(keys: Map<Text, Text>, work: Work) -> Int {
+  suffix.number_of(keys.get(work.id) else "")
+}
+
+pub spec fn is_only_one_listed(work: Work, works: [Work]) -> Bool {
+  every other in works { other.id == work.id or group_of(other) != group_of(work) }
+}
+
+// A work that's only in previous counts as one of the group that its key names.
+pub spec fn is_alone(work: Work, works: [Work], previous: Map<Text, Text>) -> Bool {
+  is_only_one_listed(work, works) and every id, key in previous {
+    is_listed(works, id) or not suffix.is_in_group(key, group_of(work))
+  }
 }

@@ -19,7 +19,13 @@ pub fn letters(number: Int) -> Text {
 const lowercase = ascii_set("abcdefghijklmnopqrstuvwxyz")
 
 // Returns a key without its suffix. A year ends in a digit, so this never reaches the author.
-pub fn strip(key: Str) -> Str { key.trim_end_chars(lowercase) }
+pub fn strip(key: Str) -> Str {
+  claim every bare_key: Text {
+    if ends_in_digit(bare_key) { (result == bare_key) == is_in_group(key, bare_key) }
+  }
+
+  key.trim_end_chars(lowercase)
+}
 
 // The letters are digits in base 26, where a is 1, z is 26 and there's no zero.
 pub spec fn spelling(number: Int) -> [u8] {
@@ -40,6 +46,11 @@ pub spec fn number_of(key: [u8]) -> Int {
 
 pub spec fn ends_in_digit(text: [u8]) -> Bool {
   text.size > 0 and '0' <= text[text.size - 1] <= '9'
+}
+
+// The key is this bare key, followed by any number of letters.
+pub spec fn is_in_group(key: [u8], bare_key: [u8]) -> Bool {
+  bare_key.is_prefix_of(key) and every at in bare_key.size..key.size { 'a' <= key[at] <= 'z' }
 }
 
 // A suffix can't run into the year before it.
