@@ -70,6 +70,19 @@ pub fn stable<K: Ordered, E>(
     }
   }
 
+  claim if succeeds {
+    every i, a in works {
+      every j, b in works {
+        if not previous.has(a.id)
+            and not previous.has(b.id)
+            and group_of(a) == group_of(b)
+            and (sort_key(a) < sort_key(b) or (sort_key(a) == sort_key(b) and i < j)) {
+          number_in(result.keys, a) < number_in(result.keys, b)
+        }
+      }
+    }
+  }
+
   ids = distinct_ids(works)
   var given = Register.of(previous)
   new_works = works.filter(work => not previous.has(work.id)).sorted_by(sort_key)
@@ -101,6 +114,17 @@ pub fn fresh<K: Ordered, E>(
   claim if succeeds {
     every work in works {
       (number_in(result.keys, work) == 0) == is_only_one_listed(work, works)
+    }
+  }
+
+  claim if succeeds {
+    every i, a in works {
+      every j, b in works {
+        if group_of(a) == group_of(b)
+            and (sort_key(a) < sort_key(b) or (sort_key(a) == sort_key(b) and i < j)) {
+          number_in(result.keys, a) < number_in(result.keys, b)
+        }
+      }
     }
   }
 
@@ -225,7 +249,10 @@ fn add_in_order(edit given: Register, new_works: [Work], lone: Set<Text>) {
       == (lone.has(work.id) and not register.is_taken(old given.keys, group_of(work)))
   }
 
+  claim letters_rise(given.keys, new_works)
+
   for at, work in new_works {
+    invariant letters_rise(given.keys, new_works[..at])
     invariant every done in new_works[..at] {
       (number_in(given.keys, done) == 0)
         == (lone.has(done.id) and not register.is_taken(old given.keys, group_of(done)))
@@ -298,5 +325,14 @@ pub spec fn is_only_one_listed(work: Work, works: [Work]) -> Bool {
 pub spec fn is_alone(work: Work, works: [Work], previous: Map<Text, Text>) -> Bool {
   is_only_one_listed(work, works) and every id, key in previous {
     is_listed(works, id) or not suffix.is_in_group(key, group_of(work))
+  }
+}
+
+// In each group, a work has later letters than those that are listed before it.
+spec fn letters_rise(keys: Map<Text, Text>, works: [Work]) -> Bool {
+  every j, later in works {
+    every i in 0..j {
+      group_of(works[i]) != group_of(later) or number_in(keys, works[i]) < number_in(keys, later)
+    }
   }
 }
