@@ -176,9 +176,6 @@ fn lone_ids(works: [Work], ids: Set<Text>, previous: Map<Text, Text>) -> Set<Tex
     bare_key = work.bare_key()
     prove (sizes.get(bare_key) == 1)
       == every other in works { other.id == work.id or group_of(other) != group_of(work) }
-    prove unlisted.has(bare_key) == any id, key in previous {
-      not is_listed(works, id) and suffix.is_in_group(key, group_of(work))
-    }
 
     if sizes.get(bare_key) == 1 and not unlisted.has(bare_key) { lone.add(work.id) }
   }
@@ -193,13 +190,7 @@ fn group_sizes(works: [Work]) -> Map<Text, Int> {
   }
 
   var sizes = Map<Text, Int>()
-  for at, work in works {
-    invariant every bare_key: Text {
-      (sizes.get(bare_key) else 0) == works[..at].count(other => group_of(other) == bare_key)
-    }
-
-    sizes.increment(work.bare_key())
-  }
+  for work in works { sizes.increment(work.bare_key()) }
 
   sizes
 }

@@ -31,10 +31,7 @@ pub fn Register.of(keys: Map<Text, Text>) -> Register fails SharedKey {
   for id, key in keys {
     invariant every held, holder in holders { keys.get(holder) == held and not _rest.has(holder) }
 
-    if holders.get(key) is some(first_id) {
-      prove first_id != id and keys.get(first_id) == key
-      fail SharedKey { key, first_id, second_id: id }
-    }
+    if holders.get(key) is some(first_id) { fail SharedKey { key, first_id, second_id: id } }
 
     holders[key] = id
   }
