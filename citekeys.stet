@@ -2,6 +2,8 @@
 
 pub module
 
+part groups, lettering
+
 must be proved
 must only panic explicitly
 must terminate
@@ -43,8 +45,11 @@ pub fn stable<K: Ordered, E>(
   previous: Map<Text, Text>,
   sort_key: readonly fn(Work) -> K fails E,
 ) -> Assignment fails RepeatedId | SharedKey | E {
+  // Only bad input is refused, unless sort_key itself fails.
   claim if succeeds { is_valid_input(works, previous) }
   claim if fails RepeatedId(_) or fails SharedKey(_) { not is_valid_input(works, previous) }
+
+  // No two works share a key, every old key is kept, and every work has one.
   claim if succeeds { register.are_unique(result.keys) }
   claim if succeeds {
     every id, key in previous { result.keys.get(id) == key }
@@ -57,10 +62,13 @@ pub fn stable<K: Ordered, E>(
   }
 
   claim if succeeds { result.changes.is_empty() }
+
+  // No letters are skipped.
   claim if succeeds {
     every work in works { previous.has(work.id) or has_next_key(result.keys, work) }
   }
 
+  // A new work has no suffix exactly when it's alone and its bare key was free.
   claim if succeeds {
     every work in works {
       if not previous.has(work.id) {
@@ -70,6 +78,7 @@ pub fn stable<K: Ordered, E>(
     }
   }
 
+  // The letters follow the sort key, and then the order of the list.
   claim if succeeds {
     every i, a in works {
       every j, b in works {
@@ -100,23 +109,29 @@ pub fn fresh<K: Ordered, E>(
   previous: Map<Text, Text>,
   sort_key: readonly fn(Work) -> K fails E,
 ) -> Assignment fails RepeatedId | SharedKey | E {
+  // Only bad input is refused, unless sort_key itself fails.
   claim if succeeds { is_valid_input(works, previous) }
   claim if fails RepeatedId(_) or fails SharedKey(_) { not is_valid_input(works, previous) }
+
+  // No two works share a key, and just the listed works have one.
   claim if succeeds { register.are_unique(result.keys) }
   claim if succeeds {
     every id: Text { result.keys.has(id) == is_listed(works, id) }
   }
 
+  // No letters are skipped.
   claim if succeeds {
     every work in works { has_next_key(result.keys, work) }
   }
 
+  // A work has no suffix exactly when it's alone.
   claim if succeeds {
     every work in works {
       (number_in(result.keys, work) == 0) == is_only_one_listed(work, works)
     }
   }
 
+  // The letters follow the sort key, and then the order of the list.
   claim if succeeds {
     every i, a in works {
       every j, b in works {
@@ -159,106 +174,6 @@ fn distinct_ids(works: [Work]) -> Set<Text> fails RepeatedId {
   ids
 }
 
-// Returns the ids of the works that are alone in their groups.
-fn lone_ids(works: [Work], ids: Set<Text>, previous: Map<Text, Text>) -> Set<Text> {
-  proved require works.all_distinct(work => work.id)
-  proved require every id: Text { ids.has(id) == is_listed(works, id) }
-  claim every work in works { result.has(work.id) == is_alone(work, works, previous) }
-
-  sizes = group_sizes(works)
-  unlisted = unlisted_groups(ids, previous)
-  var lone = Set<Text>()
-  for at, work in works {
-    invariant every i, other in works {
-      lone.has(other.id) == (i < at and is_alone(other, works, previous))
-    }
-
-    bare_key = work.bare_key()
-    prove (sizes.get(bare_key) == 1)
-      == every other in works { other.id == work.id or group_of(other) != group_of(work) }
-
-    if sizes.get(bare_key) == 1 and not unlisted.has(bare_key) { lone.add(work.id) }
-  }
-
-  lone
-}
-
-// Counts the works that have each bare key.
-fn group_sizes(works: [Work]) -> Map<Text, Int> {
-  claim every bare_key: Text {
-    (result.get(bare_key) else 0) == works.count(work => group_of(work) == bare_key)
-  }
-
-  var sizes = Map<Text, Int>()
-  for work in works { sizes.increment(work.bare_key()) }
-
-  sizes
-}
-
-// Returns the bare keys of the works that are in previous, but are no longer listed.
-fn unlisted_groups(ids: Set<Text>, previous: Map<Text, Text>) -> Set<Text> {
-  claim every bare_key: Text {
-    if suffix.ends_in_digit(bare_key) {
-      result.has(bare_key)
-        == any id, key in previous { not ids.has(id) and suffix.is_in_group(key, bare_key) }
-    }
-  }
-
-  var groups = Set<Text>()
-  for id, key in previous {
-    invariant every bare_key: Text {
-      if suffix.ends_in_digit(bare_key) {
-        groups.has(bare_key) == any seen, seen_key in previous {
-          not _rest.has(seen) and not ids.has(seen) and suffix.is_in_group(seen_key, bare_key)
-        }
-      }
-    }
-
-    if not ids.has(id) { groups.add(suffix.strip(key)) }
-  }
-
-  groups
-}
-
-fn add_in_order(edit given: Register, new_works: [Work], lone: Set<Text>) {
-  proved require every work in new_works {
-    every other in new_works {
-      if lone.has(work.id) and other.id != work.id { group_of(other) != group_of(work) }
-    }
-  }
-
-  proved require new_works.all_distinct(work => work.id)
-  proved require every work in new_works { not given.keys.has(work.id) }
-  claim every id, key in old given.keys { given.keys.get(id) == key }
-  claim every id: Text {
-    given.keys.has(id) == ((old given.keys).has(id) or is_listed(new_works, id))
-  }
-
-  claim every work in new_works { has_next_key(given.keys, work) }
-  claim every work in new_works {
-    (number_in(given.keys, work) == 0)
-      == (lone.has(work.id) and not register.is_taken(old given.keys, group_of(work)))
-  }
-
-  claim letters_rise(given.keys, new_works)
-
-  for at, work in new_works {
-    invariant letters_rise(given.keys, new_works[..at])
-    invariant every done in new_works[..at] {
-      (number_in(given.keys, done) == 0)
-        == (lone.has(done.id) and not register.is_taken(old given.keys, group_of(done)))
-    }
-
-    invariant every done in new_works[..at] { has_next_key(given.keys, done) }
-    invariant every id, key in old given.keys { given.keys.get(id) == key }
-    invariant every id: Text {
-      given.keys.has(id) == ((old given.keys).has(id) or is_listed(new_works[..at], id))
-    }
-
-    given.add(work.id, work.bare_key(), is_alone: lone.has(work.id))
-  }
-}
-
 fn changes_between(previous: Map<Text, Text>, keys: Map<Text, Text>) -> List<Change> {
   claim lists_the_changes(result, previous, keys)
 
@@ -271,31 +186,17 @@ fn changes_between(previous: Map<Text, Text>, keys: Map<Text, Text>) -> List<Cha
   changes
 }
 
-spec fn is_listed(works: [Work], id: Text) -> Bool {
-  any work in works { work.id == id }
-}
-
-// Each key that changed is listed once, with what it became, and nothing else is listed.
-pub spec fn lists_the_changes(
-  changes: [Change],
-  previous: Map<Text, Text>,
-  keys: Map<Text, Text>,
-) -> Bool {
-  changes.all_distinct(change => change.id)
-    and (every change in changes {
-      previous.get(change.id) == change.old_key
-        and keys.get(change.id) == change.new_key
-        and change.new_key != change.old_key
-    })
-    and every id, old_key in previous {
-      keys.get(id) == old_key or any change in changes { change.id == id }
-    }
-}
+// The claims above are written in terms of these definitions, which are never compiled.
 
 pub spec fn is_valid_input(works: [Work], previous: Map<Text, Text>) -> Bool {
   works.all_distinct(work => work.id) and register.are_unique(previous)
 }
 
+pub spec fn is_listed(works: [Work], id: Text) -> Bool {
+  any work in works { work.id == id }
+}
+
+// A group is named by its author and year, as they're written in a key.
 pub spec fn group_of(work: Work) -> [u8] { work.author.bytes + signed_decimal(work.year) }
 
 // The work's key is its author, its year and a suffix, and no earlier letters are free.
@@ -319,11 +220,19 @@ pub spec fn is_alone(work: Work, works: [Work], previous: Map<Text, Text>) -> Bo
   }
 }
 
-// In each group, a work has later letters than those that are listed before it.
-spec fn letters_rise(keys: Map<Text, Text>, works: [Work]) -> Bool {
-  every j, later in works {
-    every i in 0..j {
-      group_of(works[i]) != group_of(later) or number_in(keys, works[i]) < number_in(keys, later)
+// Each key that changed is listed once, with what it became, and nothing else is listed.
+pub spec fn lists_the_changes(
+  changes: [Change],
+  previous: Map<Text, Text>,
+  keys: Map<Text, Text>,
+) -> Bool {
+  changes.all_distinct(change => change.id)
+    and (every change in changes {
+      previous.get(change.id) == change.old_key
+        and keys.get(change.id) == change.new_key
+        and change.new_key != change.old_key
+    })
+    and every id, old_key in previous {
+      keys.get(id) == old_key or any change in changes { change.id == id }
     }
-  }
 }

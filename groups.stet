@@ -1,0 +1,64 @@
+// Finds out which works are alone in their author-year groups.
+
+part of citekeys
+
+// Returns the ids of the works that are alone in their groups.
+fn lone_ids(works: [Work], ids: Set<Text>, previous: Map<Text, Text>) -> Set<Text> {
+  proved require works.all_distinct(work => work.id)
+  proved require every id: Text { ids.has(id) == is_listed(works, id) }
+  claim every work in works { result.has(work.id) == is_alone(work, works, previous) }
+
+  sizes = group_sizes(works)
+  unlisted = unlisted_groups(ids, previous)
+  var lone = Set<Text>()
+  for at, work in works {
+    invariant every i, other in works {
+      lone.has(other.id) == (i < at and is_alone(other, works, previous))
+    }
+
+    bare_key = work.bare_key()
+    prove (sizes.get(bare_key) == 1)
+      == every other in works { other.id == work.id or group_of(other) != group_of(work) }
+
+    if sizes.get(bare_key) == 1 and not unlisted.has(bare_key) { lone.add(work.id) }
+  }
+
+  lone
+}
+
+// Counts the works that have each bare key.
+fn group_sizes(works: [Work]) -> Map<Text, Int> {
+  claim every bare_key: Text {
+    (result.get(bare_key) else 0) == works.count(work => group_of(work) == bare_key)
+  }
+
+  var sizes = Map<Text, Int>()
+  for work in works { sizes.increment(work.bare_key()) }
+
+  sizes
+}
+
+// Returns the bare keys of the works that are in previous, but are no longer listed.
+fn unlisted_groups(ids: Set<Text>, previous: Map<Text, Text>) -> Set<Text> {
+  claim every bare_key: Text {
+    if suffix.ends_in_digit(bare_key) {
+      result.has(bare_key)
+        == any id, key in previous { not ids.has(id) and suffix.is_in_group(key, bare_key) }
+    }
+  }
+
+  var groups = Set<Text>()
+  for id, key in previous {
+    invariant every bare_key: Text {
+      if suffix.ends_in_digit(bare_key) {
+        groups.has(bare_key) == any seen, seen_key in previous {
+          not _rest.has(seen) and not ids.has(seen) and suffix.is_in_group(seen_key, bare_key)
+        }
+      }
+    }
+
+    if not ids.has(id) { groups.add(suffix.strip(key)) }
+  }
+
+  groups
+}
