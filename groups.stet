@@ -4,21 +4,27 @@ part of citekeys
 
 // Returns the ids of the works that are alone in their groups.
 fn lone_ids(works: [Work], ids: Set<Text>, previous: Map<Text, Text>) -> Set<Text> {
-  proved require works.all_distinct(work => work.id)
-  proved require every id: Text { ids.has(id) == is_listed(works, id) }
-  claim every work in works { result.has(work.id) == is_alone(work, works, previous) }
+  spec has_right_ids = works.all_distinct(work => work.id)
+    and every id: Text { ids.has(id) == is_listed(works, id) }
+
+  claim if has_right_ids {
+    every work in works { result.has(work.id) == is_alone(work, works, previous) }
+  }
 
   sizes = group_sizes(works)
   unlisted = unlisted_groups(ids, previous)
   var lone = Set<Text>()
   for at, work in works {
-    invariant every i, other in works {
-      lone.has(other.id) == (i < at and is_alone(other, works, previous))
+    invariant if has_right_ids {
+      every i, other in works {
+        lone.has(other.id) == (i < at and is_alone(other, works, previous))
+      }
     }
 
     bare_key = work.bare_key()
-    prove (sizes.get(bare_key) == 1)
-      == every other in works { other.id == work.id or group_of(other) != group_of(work) }
+    prove if has_right_ids {
+      (sizes.get(bare_key) == 1) == is_only_one_listed(work, works)
+    }
 
     if sizes.get(bare_key) == 1 and not unlisted.has(bare_key) { lone.add(work.id) }
   }

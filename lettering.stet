@@ -4,41 +4,47 @@ part of citekeys
 
 // Gives the new works their keys, so that each group's letters rise in the order of the list.
 fn add_in_order(edit given: Register, new_works: [Work], lone: Set<Text>) {
-  proved require every work in new_works {
-    every other in new_works {
-      if lone.has(work.id) and other.id != work.id { group_of(other) != group_of(work) }
-    }
-  }
+  // This isn't a `proved require`, since each importer would have to prove that for its sort key.
+  spec is_ready = are_ready(new_works, old given.keys, lone)
 
-  proved require new_works.all_distinct(work => work.id)
-  proved require every work in new_works { not given.keys.has(work.id) }
   claim every id, key in old given.keys { given.keys.get(id) == key }
   claim every id: Text {
     given.keys.has(id) == ((old given.keys).has(id) or is_listed(new_works, id))
   }
 
-  claim every work in new_works { has_next_key(given.keys, work) }
-  claim every work in new_works {
-    (number_in(given.keys, work) == 0)
-      == (lone.has(work.id) and not register.is_taken(old given.keys, group_of(work)))
-  }
-
-  claim letters_rise(given.keys, new_works)
+  claim if is_ready { are_lettered(new_works, old given.keys, given.keys, lone) }
 
   for at, work in new_works {
-    invariant letters_rise(given.keys, new_works[..at])
-    invariant every done in new_works[..at] {
-      (number_in(given.keys, done) == 0)
-        == (lone.has(done.id) and not register.is_taken(old given.keys, group_of(done)))
-    }
-
-    invariant every done in new_works[..at] { has_next_key(given.keys, done) }
     invariant every id, key in old given.keys { given.keys.get(id) == key }
     invariant every id: Text {
       given.keys.has(id) == ((old given.keys).has(id) or is_listed(new_works[..at], id))
     }
 
+    invariant if is_ready {
+      are_lettered(new_works[..at], old given.keys, given.keys, lone)
+    }
+
     given.add(work.id, work.bare_key(), is_alone: lone.has(work.id))
+  }
+}
+
+// The works are distinct and have no keys yet, and those in lone share a group with no other.
+spec fn are_ready(works: [Work], keys: Map<Text, Text>, lone: Set<Text>) -> Bool {
+  works.all_distinct(work => work.id) and every work in works {
+    not keys.has(work.id) and if lone.has(work.id) { is_only_one_listed(work, works) }
+  }
+}
+
+spec fn are_lettered(
+  works: [Work],
+  before: Map<Text, Text>,
+  after: Map<Text, Text>,
+  lone: Set<Text>,
+) -> Bool {
+  letters_rise(after, works) and every work in works {
+    has_next_key(after, work)
+      and (number_in(after, work) == 0)
+        == (lone.has(work.id) and not register.is_taken(before, group_of(work)))
   }
 }
 

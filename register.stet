@@ -40,16 +40,18 @@ pub fn Register.of(keys: Map<Text, Text>) -> Register fails SharedKey {
 }
 
 // Gives a new work the bare key if it's alone in its group and that key is free, and otherwise the
-// first letters that are free.
+// first letters that are free. A work that has a key already keeps it.
 pub fn Register.add(edit self, id: Str, bare_key: Str, is_alone: Bool) {
-  proved require not @keys.has(id)
-  proved require suffix.ends_in_digit(bare_key)
-  claim @keys.get(id) is some(key)
-    and is_next_key(@keys, bare_key, key)
-    and not is_taken(old @keys, key)
-  claim (suffix.number_of(@keys[id]) == 0) == (is_alone and not is_taken(old @keys, bare_key))
+  claim @keys.has(id) and if (old @keys).has(id) { identical(self, old self) }
+  claim if not (old @keys).has(id) and suffix.ends_in_digit(bare_key) {
+    is_next_key(@keys, bare_key, @keys[id])
+      and not is_taken(old @keys, @keys[id])
+      and (suffix.number_of(@keys[id]) == 0) == (is_alone and not is_taken(old @keys, bare_key))
+  }
+
   claim every other: Text { other == id or @keys.get(other) == (old @keys).get(other) }
 
+  if @keys.has(id) { return }
   var key: Text = bare_key
   proof suffix.number_reads_back_from_key(bare_key, 0)
   if not is_alone or @holders.has(key) {

@@ -55,9 +55,11 @@ pub spec fn is_in_group(key: [u8], bare_key: [u8]) -> Bool {
 
 // A suffix can't run into the year before it.
 pub proof fn number_reads_back_from_key(bare_key: [u8], number: Int) {
-  require ends_in_digit(bare_key), number >= 0
-  claim number_of(bare_key + spelling(number)) == number
-  claim ends_in_digit(bare_key + spelling(number)) == (number == 0)
+  require number >= 0
+  claim if ends_in_digit(bare_key) {
+    number_of(bare_key + spelling(number)) == number
+      and ends_in_digit(bare_key + spelling(number)) == (number == 0)
+  }
 
   if number > 0 { number_reads_back_from_key(bare_key, (number - 1) / 26) }
 }
