@@ -1,0 +1,45 @@
+// Follows a manuscript's keys from its first draft, through a revision, to publication.
+import citekeys { Change, Work }
+
+data Paper { id: Text, author: Text, year: Int, month: Int }
+
+fn works_of(papers: [Paper]) -> List<Work> {
+  papers.map(paper => Work { id: paper.id, author: paper.author, year: paper.year })
+}
+
+fn print_keys(stage: Str, keys: Map<Text, Text>) {
+  Console.print("{stage}: {keys.map((id, key) => "{key} ({id})").sorted().join(", ")}")
+}
+
+// Looks up each whole citation once. Replacing one key after another would go wrong when two works
+// swap keys, or when one key is the start of another.
+fn update_citations(cited_keys: [Text], changes: [Change]) -> List<Text> {
+  new_keys = Map.of(changes, change => (change.old_key, change.new_key else "MISSING"))
+  cited_keys.map(key => new_keys.get(key) else key)
+}
+
+fn main() {
+  papers = [
+    Paper { id: "wasps", author: "Lee", year: 2019, month: 11 },
+    Paper { id: "bees", author: "Lee", year: 2019, month: 6 },
+    Paper { id: "moths", author: "Okafor", year: 2021, month: 3 },
+    Paper { id: "ants", author: "Lee", year: 2019, month: 2 },
+    Paper { id: "flies", author: "Okafor", year: 2021, month: 8 },
+  ]
+
+  months = Map.of(papers, paper => (paper.id, paper.month))
+  draft = citekeys.fresh(works_of(papers[..3]), Map(), work => months[work.id])
+  print_keys("Draft", draft.keys)
+
+  // The draft is in circulation, so two more papers mustn't disturb its keys.
+  revision = citekeys.stable(works_of(papers), draft.keys, work => months[work.id])
+  print_keys("Revision", revision.keys)
+
+  published = citekeys.fresh(works_of(papers), revision.keys, work => months[work.id])
+  print_keys("Published", published.keys)
+
+  cited: List<Text> = ["Lee2019a", "Lee2019c", "Okafor2021"]
+  Console.print(
+    "[{cited.join("; ")}] becomes [{update_citations(cited, published.changes).join("; ")}]"
+  )
+}
