@@ -82,7 +82,8 @@ pub fn stable<K: Ordered, E>(
   claim if succeeds {
     every i, a in works {
       every j, b in works {
-        if not previous.has(a.id)
+        if i != j
+            and not previous.has(a.id)
             and not previous.has(b.id)
             and group_of(a) == group_of(b)
             and (sort_key(a) < sort_key(b) or (sort_key(a) == sort_key(b) and i < j)) {
@@ -135,7 +136,8 @@ pub fn fresh<K: Ordered, E>(
   claim if succeeds {
     every i, a in works {
       every j, b in works {
-        if group_of(a) == group_of(b)
+        if i != j
+            and group_of(a) == group_of(b)
             and (sort_key(a) < sort_key(b) or (sort_key(a) == sort_key(b) and i < j)) {
           number_in(result.keys, a) < number_in(result.keys, b)
         }
