@@ -53,7 +53,6 @@ pub fn Register.add(edit self, id: Str, bare_key: Str, is_alone: Bool) {
 
   if @keys.has(id) { return }
   var key: Text = bare_key
-  proof suffix.number_reads_back_from_key(bare_key, 0)
   if not is_alone or @holders.has(key) {
     number = @first_free_number(bare_key)
     proof suffix.number_reads_back_from_key(bare_key, number)
