@@ -17,11 +17,11 @@ pub type Register {
 
   // For each bare key, the suffixes from 1 up to this number are all taken. Without it, a large
   // group would take quadratic time.
-  taken_up_to: Map<Text, Int>,
+  taken_up_to: Map<Text, Size>,
 }
   claim every id, key in @keys { @holders.get(key) == id }
   claim every key, id in @holders { @keys.get(id) == key }
-  claim every bare_key, last in @taken_up_to { last >= 0 and all_taken(@keys, bare_key, last) }
+  claim every bare_key, last in @taken_up_to { all_taken(@keys, bare_key, last) }
 
 pub fn Register.of(keys: Map<Text, Text>) -> Register fails SharedKey {
   claim fails == not are_unique(keys)
@@ -64,21 +64,24 @@ pub fn Register.add(edit self, id: Str, bare_key: Str, is_alone: Bool) {
   @keys[id] = key
 }
 
-fn Register.first_free_number(self, bare_key: Str) -> Int {
+fn Register.first_free_number(self, bare_key: Str) -> Size {
   claim result >= 1 and all_taken(@keys, bare_key, result - 1)
   claim not is_taken(@keys, bare_key.bytes + suffix.spelling(result))
 
-  proof taken_are_few(@keys, bare_key, @taken_up_to.get(bare_key) else 0)
-  var number = (@taken_up_to.get(bare_key) else 0) + 1
-  while @holders.has(bare_key + suffix.letters(number)) {
-    invariant number >= 1 and all_taken(@keys, bare_key, number - 1)
-    decreases @keys.size + 1 - number
+  last = @taken_up_to.get(bare_key) else 0
+  proof taken_are_few(@keys, bare_key, last)
+  for number in last + 1..@keys.size + 1 {
+    invariant all_taken(@keys, bare_key, number - 1)
 
-    proof taken_are_few(@keys, bare_key, number)
-    number += 1
+    if not @holders.has(bare_key + suffix.letters(number)) { return number }
   }
 
-  number
+  // Every work holds one of those suffixes, so none is left to hold the next.
+  prove not all_taken(@keys, bare_key, @keys.size + 1) by {
+    if all_taken(@keys, bare_key, @keys.size + 1) { taken_are_few(@keys, bare_key, @keys.size + 1) }
+  }
+
+  @keys.size + 1
 }
 
 // No two works share a key.
@@ -103,7 +106,7 @@ pub spec fn is_next_key(keys: Map<Text, Text>, bare_key: [u8], key: [u8]) -> Boo
   key == bare_key + suffix.spelling(number) and all_taken(keys, bare_key, number)
 }
 
-// Each suffix that's taken needs a work of its own, which is why the search for a free one ends.
+// Each suffix that's taken needs a work of its own, so the search for a free one has a limit.
 proof fn taken_are_few(keys: Map<Text, Text>, bare_key: [u8], last: Int) {
   require last >= 0, all_taken(keys, bare_key, last)
   claim last <= keys.size
