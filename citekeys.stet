@@ -2,7 +2,7 @@
 
 pub module
 
-part groups, lettering
+part groups, lettering, ordering
 
 must be proved
 must only panic explicitly
@@ -95,9 +95,7 @@ pub fn stable<K: Ordered, E>(
 
   ids = distinct_ids(works)
   var given = Register.of(previous)
-  new_works = works.filter(work => not previous.has(work.id)).sorted_by(sort_key)
-  prove every work in new_works { works.has(work) and not previous.has(work.id) }
-  prove every work in works { previous.has(work.id) or new_works.has(work) }
+  new_works = sorted_new_works(works, previous, sort_key)
   add_in_order(edit given, new_works, lone_ids(works, ids, previous))
   Assignment { keys: given.keys, changes: [] }
 }
