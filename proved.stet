@@ -1,7 +1,7 @@
 // This file is only here for its proofs. It states the harm that must never come to a manuscript,
 // and has the claims of stable and fresh proved for the sort keys that it passes them.
 
-import ./citekeys { Work }
+import ./citekeys { RepeatedId, SharedKey, Work }
 
 // After two more editions, each with any list of works, a key that was cited in the first still
 // leads to the same work, and to no other.
@@ -44,4 +44,64 @@ pub fn replaced_citation(
     else return (cited_key, assignment.keys)
 
   (change.new_key, assignment.keys)
+}
+
+// A sort key's own failure.
+pub data Undated { id: Text }
+
+// Returns the keys of a revision in stable mode, and of the fresh assignment that follows it.
+// Whatever the sort key is, no citation is left without a key or could mean two works, and none
+// that's in circulation changes before publication.
+fn revise_and_publish<K: Ordered, E>(
+  works: [Work],
+  circulated: Map<Text, Text>,
+  sort_key: readonly fn(Work) -> K fails E,
+) -> (Map<Text, Text>, Map<Text, Text>) fails RepeatedId | SharedKey | E {
+  claim if fails RepeatedId(_) or fails SharedKey(_) {
+    not citekeys.is_valid_input(works, circulated)
+  }
+
+  claim if succeeds {
+    (revised, published) = result
+    can_be_cited(works, revised) and can_be_cited(works, published)
+  }
+
+  claim if succeeds {
+    every id, key in circulated { result.0.get(id) == key }
+  }
+
+  revised = citekeys.stable(works, circulated, sort_key).keys
+  published = citekeys.fresh(works, revised, sort_key).keys
+  (revised, published)
+}
+
+// Each work has a key that leads to it alone.
+spec fn can_be_cited(works: [Work], keys: Map<Text, Text>) -> Bool {
+  every work in works {
+    keys.get(work.id) is some(cited) and every id, key in keys { (key == cited) == (id == work.id) }
+  }
+}
+
+// A generic function is proved once for each type that it's given. So this has all the claims of
+// stable, fresh and revise_and_publish proved for any sort key that has one of these types.
+pub fn usual_sort_keys(
+  works: [Work],
+  previous: Map<Text, Text>,
+  month: readonly fn(Work) -> Int fails Undated,
+  title: readonly fn(Work) -> Text fails Undated,
+  score: readonly fn(Work) -> F64 fails Undated,
+  sure_month_and_title: readonly fn(Work) -> (Int, Text),
+  month_and_title: readonly fn(Work) -> (Int, Text) fails Undated,
+  month_and_borrowed_title: readonly fn(Work) -> (Int, Str) fails Undated,
+  month_and_day: readonly fn(Work) -> (Int, Int) fails Undated,
+  month_day_and_title: readonly fn(Work) -> (Int, Int, Text) fails Undated,
+) {
+  _ = revise_and_publish(works, previous, month)
+  _ = revise_and_publish(works, previous, title)
+  _ = revise_and_publish(works, previous, score)
+  _ = revise_and_publish(works, previous, sure_month_and_title)
+  _ = revise_and_publish(works, previous, month_and_title)
+  _ = revise_and_publish(works, previous, month_and_borrowed_title)
+  _ = revise_and_publish(works, previous, month_and_day)
+  _ = revise_and_publish(works, previous, month_day_and_title)
 }
