@@ -105,3 +105,38 @@ pub fn usual_sort_keys(
   _ = revise_and_publish(works, previous, month_and_day)
   _ = revise_and_publish(works, previous, month_day_and_title)
 }
+
+// Looks up each work's month and title. A work that's missing from the dates stops the revision
+// exactly when it's new, so a failure is never swallowed, and an old work is never asked about.
+pub fn revise_by_date(
+  works: [Work],
+  previous: Map<Text, Text>,
+  dates: Map<Text, (Int, Text)>,
+) -> Map<Text, Text> {
+  claim succeeds
+    == (citekeys.is_valid_input(works, previous)
+      and every work in works { previous.has(work.id) or dates.has(work.id) })
+  claim if fails Undated(undated) {
+    citekeys.is_listed(works, undated.id)
+      and not previous.has(undated.id)
+      and not dates.has(undated.id)
+  }
+
+  citekeys.stable(works, previous, work => dates.get(work.id)
+    else fail Undated { id: work.id }).keys
+}
+
+// A fresh assignment needs the date of every work, even one that's alone in its group.
+pub fn publish_by_date(
+  works: [Work],
+  previous: Map<Text, Text>,
+  dates: Map<Text, (Int, Text)>,
+) -> Map<Text, Text> {
+  claim succeeds
+    == (citekeys.is_valid_input(works, previous) and every work in works { dates.has(work.id) })
+  claim if fails Undated(undated) {
+    citekeys.is_listed(works, undated.id) and not dates.has(undated.id)
+  }
+
+  citekeys.fresh(works, previous, work => dates.get(work.id) else fail Undated { id: work.id }).keys
+}
