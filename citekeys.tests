@@ -168,3 +168,61 @@ test "stable mode refuses a repeated id or a shared key" {
   ) fails RepeatedId { id: "ants" }
   expect stable([], key_map([("ants", "X"), ("bees", "X")]), by_id) fails SharedKey { key: "X", .. }
 }
+
+test "in stable mode, new works follow a pair of month and title, and ties follow the list" {
+  dates: Map<Text, (Int, Text)> = Map.of_pairs([
+    ("wasps", (10, "Nests")),
+    ("bees", (9, "Swarms")),
+    ("moths", (9, "Flames")),
+    ("ants", (9, "Swarms")),
+    ("old", (12, "Winter")),
+  ])
+
+  works = dates.keys().map(id => lee(id))
+  keys = stable(works, key_map([("old", "Lee2019b")]), work => dates[work.id]).keys
+  expect keys == key_map([
+    ("moths", "Lee2019a"),
+    ("old", "Lee2019b"),
+    ("bees", "Lee2019c"),
+    ("ants", "Lee2019d"),
+    ("wasps", "Lee2019e"),
+  ])
+}
+
+fn no_date(work: Work) -> Int { fail Undated { id: work.id } }
+
+test "a sort key's failure stops either mode, even if there's only one work to sort" {
+  previous = key_map([("old", "Lee2019")])
+  expect stable([lee("old"), lee("ants")], previous, no_date) fails Undated { id: "ants" }
+  expect fresh([lee("old")], previous, no_date) fails Undated { id: "old" }
+  expect stable([lee("old")], previous, no_date).keys == previous
+}
+
+test "bad input is refused before the sort key is asked" {
+  twice = [lee("ants"), lee("ants")]
+  shared_key = key_map([("bees", "X"), ("moths", "X")])
+  expect stable(twice, Map(), no_date) fails RepeatedId { id: "ants" }
+  expect fresh(twice, Map(), no_date) fails RepeatedId { id: "ants" }
+  expect stable([lee("ants")], shared_key, no_date) fails SharedKey { key: "X", .. }
+  expect fresh([lee("ants")], shared_key, no_date) fails SharedKey { key: "X", .. }
+}
+
+test "a sort key that has a NaN in it goes last" {
+  works = [lee("ants"), lee("bees"), lee("moths")]
+  keys = first_keys(works, work => if work.id == "ants" { (1, 0.0 / 0.0) } else { (2, 1.5) })
+  expect keys == key_map([("bees", "Lee2019a"), ("moths", "Lee2019b"), ("ants", "Lee2019c")])
+}
+
+// No proof covers a sort key that has effects. std sorts more than 20 items in another way.
+test "keys are unique and kept even if the sort key gives a new answer each time" {
+  count = each(3, 20, 21, 60)
+  works = List.filled_by(count, n => lee("{n}"))
+  all_keys = Set.of(List.filled_by(count, n => "Lee2019" + suffix_letters(n + 1)))
+
+  draft = fresh(works[..2], Map(), _ => Random.below(9)).keys
+  revision = stable(works, draft, _ => Random.below(9)).keys
+  published = fresh(works, revision, _ => Random.below(9)).keys
+  expect draft.all((id, key) => revision[id] == key)
+  expect Set.of(works.map(work => revision[work.id])) == all_keys
+  expect Set.of(works.map(work => published[work.id])) == all_keys
+}
