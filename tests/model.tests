@@ -1,5 +1,5 @@
 // Takes a bibliography through a history of edits, and compares each assignment with a slow model.
-import citekeys { Change, Work }
+import citekeys { Assignment, Change, Work }
 
 // There are few ids, authors and years, so that works often meet in a group. "Lee" in 219 and
 // "Lee2" in 19 read the same.
@@ -16,81 +16,132 @@ table Year | number: Int {
   late     | 219
 }
 
-data Entry { id: Id, author: Author, year: Year, month: Month }
+type Title = ants | bees
+
+data Entry { id: Id, author: Author, year: Year, month: Month, title: Title }
 
 type Step =
   | enter(Entry)  // adds a work, or corrects one
   | withdraw(Id)
   | forget_key(Id)  // leaves a gap in the letters
+  | lose_date(Id)   // makes the sort key fail, until the next assignment has been tried
   | assign_stable
   | assign_fresh
 
-fn Entry.name(self) -> Text { "work {@id}" }
+data Undated { id: Text }
+
+type Outcome = assigned(Assignment) | undated(Text)
+
+data Bibliography {
+  entries: List<Entry> = [],
+  keys: Map<Text, Text> = Map(),
+  undated: Set<Text> = Set(),
+}
+
+fn name_of(id: Int) -> Text { "work {id}" }
+
+fn Entry.name(self) -> Text { name_of(@id) }
 
 fn Entry.label(self) -> Text { "{@author.surname}{@year.number}" }
 
 fn model_keys(entries: [Entry], previous: Map<Text, Text>) -> Map<Text, Text> {
   var keys = copy previous
   for month in 1..=3 {
-    for entry in entries {
-      if entry.month != month or previous.has(entry.name()) { continue }
-      bare = entry.label()
-      lettered = "abcdefgh".char_list().map(letter => "{bare}{letter}")
-      has_company = entries.any(other => other.id != entry.id and other.label() == bare)
-        or previous.any((id, key) => lettered.has(key) and entries.all(other => other.name() != id))
+    for title in Title.all {
+      for entry in entries {
+        if entry.month != month or entry.title != title or previous.has(entry.name()) { continue }
+        bare = entry.label()
+        lettered = "abcdefgh".char_list().map(letter => "{bare}{letter}")
+        has_company = entries.any(other => other.id != entry.id and other.label() == bare)
+          or previous.any(
+            (id, key) => lettered.has(key) and entries.all(other => other.name() != id)
+          )
 
-      choices = if has_company { lettered } else { [bare] + lettered }
-      used = keys.values()
-      keys[entry.name()] = choices.first_where(key => not used.has(key)) else panic("8 are enough")
+        choices = if has_company { lettered } else { [bare] + lettered }
+        used = keys.values()
+        keys[entry.name()] =
+          choices.first_where(key => not used.has(key)) else panic("8 are enough")
+      }
     }
   }
 
   keys
 }
 
-fn check_history(steps: [Step]) {
-  var entries = List<Entry>(), keys = Map<Text, Text>()
-  for step in steps {
-    works = entries.map(entry => Work {
-      id: entry.name(),
-      author: entry.author.surname,
-      year: entry.year.number,
-    })
+fn Bibliography.model_outcome(self, is_fresh: Bool) -> Outcome {
+  kept = if is_fresh { Map<Text, Text>() } else { @keys }
+  for entry in @entries {
+    if @undated.has(entry.name()) and not kept.has(entry.name()) { return :undated(entry.name()) }
+  }
 
-    months = Map.of(entries, entry => (entry.name(), entry.month))
+  keys = model_keys(@entries, kept)
+  changes = @keys
+    .map((id, old_key) => Change { id, old_key, new_key: keys.get(id) })
+    .filter(change => change.new_key != change.old_key)
+
+  :assigned(Assignment { keys, changes })
+}
+
+fn date_of(work: Work, dates: Map<Text, (Int, Text)>) -> (Int, Text) {
+  dates.get(work.id) else fail Undated { id: work.id }
+}
+
+fn Bibliography.real_outcome(self, is_fresh: Bool) -> Outcome {
+  works = @entries.map(entry => Work {
+    id: entry.name(),
+    author: entry.author.surname,
+    year: entry.year.number,
+  })
+
+  dated = @entries.filter(entry => not @undated.has(entry.name()))
+  dates: Map<Text, (Int, Text)> =
+    Map.of(dated, entry => (entry.name(), (entry.month, "{entry.title.name}")))
+  assignment = {
+    if is_fresh {
+      citekeys.fresh(works, @keys, work => date_of(work, dates))
+    } else {
+      citekeys.stable(works, @keys, work => date_of(work, dates))
+    }
+  } catch Undated(problem) {
+    return :undated(problem.id)
+  }
+
+  :assigned(assignment)
+}
+
+fn Bibliography.assign(edit self, is_fresh: Bool) {
+  outcome = @real_outcome(is_fresh)
+  expect outcome == @model_outcome(is_fresh)
+  if outcome is :assigned(assignment) {
+    expect Set.of(assignment.keys.values()).size == assignment.keys.size
+    expect is_fresh or assignment.changes.is_empty()
+    @keys = assignment.keys
+  }
+
+  @undated = Set()
+}
+
+fn check_history(steps: [Step]) {
+  var book = Bibliography {}
+  for step in steps {
     match step {
       :enter(entry) => {
-        entries.retain(other => other.id != entry.id)
-        entries.push(entry)
+        book.entries.retain(other => other.id != entry.id)
+        book.entries.push(entry)
       }
-      :withdraw(id) => entries.retain(entry => entry.id != id)
-      :forget_key(id) => keys.swap_remove("work {id}")
-      :assign_stable => {
-        assignment = citekeys.stable(works, keys, work => months[work.id])
-        expect assignment.keys == model_keys(entries, keys)
-        expect assignment.changes.is_empty()
-        keys = assignment.keys
-      }
-      :assign_fresh => {
-        assignment = citekeys.fresh(works, keys, work => months[work.id])
-        expected = model_keys(entries, Map())
-        expect assignment.keys == expected
-        expect assignment.changes
-          == keys
-            .map((id, old_key) => Change { id, old_key, new_key: expected.get(id) })
-            .filter(change => change.new_key != change.old_key)
-
-        keys = assignment.keys
-      }
+      :withdraw(id) => book.entries.retain(entry => entry.id != id)
+      :forget_key(id) => book.keys.swap_remove(name_of(id))
+      :lose_date(id) => book.undated.add(name_of(id))
+      :assign_stable => book.assign(is_fresh: false)
+      :assign_fresh => book.assign(is_fresh: true)
     }
-
-    expect Set.of(keys.values()).size == keys.size
   }
 }
 
-test "any history agrees with the model" (steps: List<Step>) {
-  check_history(steps + [:assign_stable, :assign_fresh])
-}
+// The first of these may be refused for a lost date.
+const last_steps: List<Step> = [:assign_stable, :assign_stable, :assign_fresh]
+
+test "any history agrees with the model" (steps: List<Step>) { check_history(steps + last_steps) }
 
 test "a history that starts from a circulated manuscript agrees with the model" (
   first: List<Entry>,
@@ -98,10 +149,6 @@ test "a history that starts from a circulated manuscript agrees with the model" 
   later: List<Entry>,
 ) {
   check_history(
-    first.map(Step.enter)
-      + [:assign_fresh]
-      + steps
-      + later.map(Step.enter)
-      + [:assign_stable, :assign_fresh]
+    first.map(Step.enter) + [:assign_fresh] + steps + later.map(Step.enter) + last_steps
   )
 }
