@@ -5,6 +5,7 @@
 - **What becomes of a work that's in the previous map, but no longer in the list?** Stable mode keeps it in the map, so its key never goes to another work, and it still counts as one of the group that its key names. A fresh assignment drops it, and reports that as a change.
 - **What if "a work alone in its group carries no suffix" conflicts with another rule?** Unique and stable keys come first. In stable mode an old work keeps its suffix even if it's now alone, and a new work that's alone gets a letter if an old work holds its bare key.
 - **What if two authors and years read the same,** as "R2" in 19 and "R" in 219 do? They're one group, since they'd otherwise share the key R219.
+- **Where does a sort key with a NaN in it go?** Last, and in the order of the list, as in Stet's own sorts. So (1, NaN) comes after (2, 1.5), although `<` says that it's less. `<` can't order every two such keys, so a sort can't go by it. The other choice would be to refuse the call.
 
 ## Rules that must always hold
 1. Every work gets a key, and no two works share one.
@@ -17,3 +18,4 @@
 ## Other rules
 - Authors and ids are compared byte for byte, so "Lee" and "lee" are different authors. An author's name goes into the key as it is, even if it's empty or has spaces.
 - A year can be any whole number, and is written plainly, as in Plato-380.
+- A repeated id or a shared key is refused before the sort key is asked about any work.

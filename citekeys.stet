@@ -86,7 +86,7 @@ pub fn stable<K: Ordered, E>(
             and not previous.has(a.id)
             and not previous.has(b.id)
             and group_of(a) == group_of(b)
-            and (sort_key(a) < sort_key(b) or (sort_key(a) == sort_key(b) and i < j)) {
+            and goes_first(sort_key(a), sort_key(b), is_listed_first: i < j) {
           number_in(result.keys, a) < number_in(result.keys, b)
         }
       }
@@ -136,7 +136,7 @@ pub fn fresh<K: Ordered, E>(
       every j, b in works {
         if i != j
             and group_of(a) == group_of(b)
-            and (sort_key(a) < sort_key(b) or (sort_key(a) == sort_key(b) and i < j)) {
+            and goes_first(sort_key(a), sort_key(b), is_listed_first: i < j) {
           number_in(result.keys, a) < number_in(result.keys, b)
         }
       }
@@ -207,6 +207,13 @@ pub spec fn has_next_key(keys: Map<Text, Text>, work: Work) -> Bool {
 // The number of the work's suffix, which is 0 for a bare key.
 pub spec fn number_in(keys: Map<Text, Text>, work: Work) -> Int {
   suffix.number_of(keys.get(work.id) else "")
+}
+
+// Whether a work with the sort key a gets its letters before one with b. A sort key that is or
+// holds a NaN isn't equal to itself. Those go last, and tie with each other.
+pub spec fn goes_first<K: Ordered + Exact>(a: K, b: K, is_listed_first: Bool) -> Bool {
+  if a != a { return b != b and is_listed_first }
+  b != b or a < b or (a == b and is_listed_first)
 }
 
 pub spec fn is_only_one_listed(work: Work, works: [Work]) -> Bool {

@@ -207,10 +207,11 @@ test "bad input is refused before the sort key is asked" {
   expect fresh([lee("ants")], shared_key, no_date) fails SharedKey { key: "X", .. }
 }
 
-test "a sort key that has a NaN in it goes last" {
-  works = [lee("ants"), lee("bees"), lee("moths")]
-  keys = first_keys(works, work => if work.id == "ants" { (1, 0.0 / 0.0) } else { (2, 1.5) })
-  expect keys == key_map([("bees", "Lee2019a"), ("moths", "Lee2019b"), ("ants", "Lee2019c")])
+test "sort keys that have a NaN in them go last, in the order of the list" {
+  nan = 0.0 / 0.0
+  scores = Map.of_pairs([("ants", (2, nan)), ("bees", (1, nan)), ("moths", (3, 1.5))])
+  expect first_keys([lee("ants"), lee("bees"), lee("moths")], work => scores[work.id])
+    == key_map([("moths", "Lee2019a"), ("ants", "Lee2019b"), ("bees", "Lee2019c")])
 }
 
 // No proof covers a sort key that has effects. std sorts more than 20 items in another way.

@@ -27,7 +27,7 @@ fn sorted_new_works<K: Ordered, E>(
         if i != j
             and not previous.has(a.id)
             and not previous.has(b.id)
-            and (sort_key(a) < sort_key(b) or (sort_key(a) == sort_key(b) and i < j)) {
+            and goes_first(sort_key(a), sort_key(b), is_listed_first: i < j) {
           comes_before(result, a, b)
         }
       }

@@ -94,6 +94,7 @@ pub fn usual_sort_keys(
   month_and_title: readonly fn(Work) -> (Int, Text) fails Undated,
   month_and_borrowed_title: readonly fn(Work) -> (Int, Str) fails Undated,
   month_and_day: readonly fn(Work) -> (Int, Int) fails Undated,
+  month_and_score: readonly fn(Work) -> (Int, F64) fails Undated,
   month_day_and_title: readonly fn(Work) -> (Int, Int, Text) fails Undated,
 ) {
   _ = revise_and_publish(works, previous, month)
@@ -103,6 +104,7 @@ pub fn usual_sort_keys(
   _ = revise_and_publish(works, previous, month_and_title)
   _ = revise_and_publish(works, previous, month_and_borrowed_title)
   _ = revise_and_publish(works, previous, month_and_day)
+  _ = revise_and_publish(works, previous, month_and_score)
   _ = revise_and_publish(works, previous, month_day_and_title)
 }
 
