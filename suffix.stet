@@ -74,3 +74,9 @@ pub proof fn larger_numbers_come_later(a: Int, b: Int) {
   claim spelling(a).size < spelling(b).size
     or (spelling(a).size == spelling(b).size and spelling(a) < spelling(b))
 }
+
+// No letters are passed over, so with the order above, z is followed by aa, and az by ba.
+pub proof fn all_letters_have_a_number(suffix: [u8]) {
+  require every letter in suffix { 'a' <= letter <= 'z' }
+  claim spelling(number_of(suffix)) == suffix
+}
