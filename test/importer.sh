@@ -19,3 +19,30 @@ sed -n 's|.*Console\.print(.*)  // ||p' src/main.stet > expected.txt
 test -s expected.txt
 stet run > printed.txt
 diff expected.txt printed.txt
+
+# A strict program can use the package, and can have a rule proved for its own type of sort key.
+cat > src/main.stet <<'END'
+must not panic
+must terminate
+
+import local/citekeys { Work }
+
+data Issue { year: Int, title: Text }
+
+Issue is Ordered
+
+fn revise(works: [Work], previous: Map<Text, Text>) -> Map<Text, Text> {
+  claim if succeeds {
+    every id, key in previous { result.get(id) == key }
+  }
+
+  citekeys.stable(works, previous, work => Issue { year: work.year, title: work.id }).keys
+}
+
+fn main() {
+  works = Env.args().map(id => Work { id: "{id}", author: "Lee", year: 2019 })
+  draft = citekeys.fresh(works, Map(), work => (work.year, work.id))
+  Console.print("{revise(works, draft.keys)}")
+}
+END
+stet prove --thorough
