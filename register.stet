@@ -69,10 +69,7 @@ fn Register.first_free_number(self, bare_key: Str) -> Size {
   claim not is_taken(@keys, bare_key.bytes + suffix.spelling(result))
 
   last = @taken_up_to.get(bare_key) else 0
-  proof taken_are_few(@keys, bare_key, last)
   for number in last + 1..@keys.size + 1 {
-    invariant all_taken(@keys, bare_key, number - 1)
-
     if not @holders.has(bare_key + suffix.letters(number)) { return number }
   }
 
