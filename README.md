@@ -33,7 +33,7 @@ fn main() {
 
 - A work's `id` is your own name for it, and has to stay the same from one assignment to the next.
 - Both modes return `keys`, a map from id to key, and `changes`. Save `keys`, and pass it as `previous` next time. The first time, pass `Map()`.
-- `sort_key` returns anything that `<` compares, such as a number, a text or a tuple. Works that tie stay in the order that you listed them in. If it fails, so does the call, with the same failure.
+- `sort_key` returns anything that `<` compares, such as a number, a text or a tuple. Works that tie stay in the order that you listed them in, and a sort key with a NaN in it goes last. If it fails, so does the call, with the same failure.
 - A call fails with `RepeatedId` if two works have the same id, and with `SharedKey` if two works in `previous` have the same key.
 
 **Apply the changes to whole keys, in one pass.** Two works may have swapped keys, and Lee2019 is the start of Lee2019a, so replacing one after another would corrupt the citations. A change whose `new_key` is none is for a work that you dropped. Remove its citations, since its old key may now be another work's. demo/main.stet shows a safe replacement.
@@ -42,18 +42,30 @@ fn main() {
 - Every listed work gets a key, and no two works share one.
 - In stable mode, every work in the previous map keeps exactly its old key, and the list of changes is empty.
 - A new key is the author, the year and a suffix, and no earlier letters are left free.
-- Within a group, the letters follow the sort key, and ties follow the list. That's among all works in a fresh assignment, and among the new ones in stable mode.
+- Within a group, the letters follow the sort key, ties follow the list, and NaNs go last. That's among all works in a fresh assignment, and among the new ones in stable mode.
 - In a fresh assignment, a work has no suffix exactly when it's alone in its group. For a new work in stable mode, the bare key also has to be free, and works that are only in the previous map count as company.
-- Different suffix numbers have different letters, and a larger number's are longer, or as long and later in the alphabet.
+- Different suffix numbers have different letters, and a larger number's are longer, or as long and later in the alphabet. Every run of letters is some number's.
 - The changes list each old key that changed or was dropped, once, and nothing else. Looking up an old citation in them leads to the same work's new key, or to none if it was dropped.
 - Unless the sort key fails, a call is refused exactly when an id is repeated or a previous key is shared.
+- When the sort key looks up a month and title in a map, a missing work fails the call, and the failure names such a work. In stable mode that's only so for a new work.
+- The package's own code has no index or sum that can panic, and its loops end. Your sort key may still panic, or not return.
 
-The proofs about `stable` and `fresh` cover sort keys that return an Int or a Text, have no effects, and give the same answer each time for a work.
+### Where the proofs stop
+Stet proves `stable` and `fresh` separately for each type of sort key. They're proved for any sort key that has no effects, gives the same answer each time for a work, and returns one of these:
+
+- `Int`, `Text` or `F64`
+- `(Int, Text)`, `(Int, Str)`, `(Int, Int)`, `(Int, F64)` or `(Int, Int, Text)`
+
+The sort key may fail, and one type of failure stands in for yours. The rule about looking up an old citation is only proved for a Text that can't fail, though the list of changes that it rests on is proved for them all.
+
+For another type, put a claim on your own function that calls the package, and `stet prove` will prove it for your sort key. test/importer.sh has an example. The proofs assume that Stet's standard library, which does the sorting, keeps its own claims.
 
 ## What's only tested
-- Other sort keys (tuples, floats and borrowed text), and that a sort key's own failure reaches the caller.
-- That stable mode only asks for the sort keys of new works.
+- That keys are unique and kept even if the sort key gives a different answer each time.
+- Sort keys that are borrowed text alone.
+- That a failure reaches the caller from sort keys other than that lookup, and that bad input is refused before the sort key is asked.
 - The order of the changes, which is that of the previous map, and which ids and key a refusal names.
 - Speed, with 200,000 works in one group.
+- That the example above prints what its comments say, and that `stet add` warns of no guard or loop.
 
-The tests also compare generated histories of additions, corrections and withdrawals with a slow model.
+The tests also compare both modes with a slow model, on generated histories of up to 40 works. Those have additions, corrections, withdrawals, handwritten keys and lookups that fail. The model is also tried on every set of gaps among b, y, z, aa, ab and ac, and on every pair from a list of handwritten keys.
