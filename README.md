@@ -58,7 +58,7 @@ Stet proves `stable` and `fresh` separately for each type of sort key. They're p
 
 The sort key may fail, and one type of failure stands in for yours. The rule about looking up an old citation is only proved for a Text that can't fail, though the list of changes that it rests on is proved for them all.
 
-For another type, put a claim on your own function that calls the package, and `stet prove` will prove it for your sort key. test/importer.sh has an example. The proofs assume that Stet's standard library, which does the sorting, keeps its own claims.
+For another type, put a claim on your own function that calls the package, and `stet prove` tries the proofs again for your sort key. test/importer.sh has an example. The proofs assume that Stet's standard library, which does the sorting, keeps its own claims.
 
 ## What's only tested
 - That keys are unique and kept even if the sort key gives a different answer each time.
