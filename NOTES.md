@@ -18,4 +18,4 @@
 ## Other rules
 - Authors and ids are compared byte for byte, so "Lee" and "lee" are different authors. An author's name goes into the key as it is, even if it's empty or has spaces.
 - A year can be any whole number, and is written plainly, as in Plato-380.
-- A repeated id or a shared key is refused before the sort key is asked about any work.
+- A repeated id or a shared key is refused before the sort key is asked about any work. If there are several such mistakes, the refusal names just one.

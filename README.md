@@ -46,7 +46,7 @@ fn main() {
 - In a fresh assignment, a work has no suffix exactly when it's alone in its group. For a new work in stable mode, the bare key also has to be free, and works that are only in the previous map count as company.
 - Different suffix numbers have different letters, and a larger number's are longer, or as long and later in the alphabet. Every run of letters is some number's.
 - The changes list each old key that changed or was dropped, once, and nothing else. Looking up an old citation in them leads to the same work's new key, or to none if it was dropped.
-- Unless the sort key fails, a call is refused exactly when an id is repeated or a previous key is shared.
+- Unless the sort key fails, a call is refused exactly when an id is repeated or a previous key is shared. The refusal names such an id, or such a key and two works that hold it.
 - When the sort key looks up a month and title in a map, a missing work fails the call, and the failure names such a work. In stable mode that's only so for a new work.
 - The package's own code has no index or sum that can panic, and its loops end. Your sort key may still panic, or not return.
 
@@ -64,7 +64,7 @@ For another type, put a claim on your own function that calls the package, and `
 - That keys are unique and kept even if the sort key gives a different answer each time.
 - Sort keys that are borrowed text alone.
 - That a failure reaches the caller from sort keys other than that lookup, and that bad input is refused before the sort key is asked.
-- The order of the changes, which is that of the previous map, and which ids and key a refusal names.
+- The order of the changes, which is that of the previous map.
 - Speed, with 200,000 works in one group.
 - That the example above prints what its comments say, and that `stet add` warns of no guard or loop.
 

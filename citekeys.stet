@@ -49,6 +49,10 @@ pub fn stable<K: Ordered, E>(
   claim if succeeds { is_valid_input(works, previous) }
   claim if fails RepeatedId(_) or fails SharedKey(_) { not is_valid_input(works, previous) }
 
+  // A refusal names works that are really at fault.
+  claim if fails RepeatedId(problem) { is_repeated(works, problem.id) }
+  claim if fails SharedKey(problem) { register.is_shared(previous, problem) }
+
   // No two works share a key, every old key is kept, and every work has one.
   claim if succeeds { register.are_unique(result.keys) }
   claim if succeeds {
@@ -112,6 +116,10 @@ pub fn fresh<K: Ordered, E>(
   claim if succeeds { is_valid_input(works, previous) }
   claim if fails RepeatedId(_) or fails SharedKey(_) { not is_valid_input(works, previous) }
 
+  // A refusal names works that are really at fault.
+  claim if fails RepeatedId(problem) { is_repeated(works, problem.id) }
+  claim if fails SharedKey(problem) { register.is_shared(previous, problem) }
+
   // No two works share a key, and just the listed works have one.
   claim if succeeds { register.are_unique(result.keys) }
   claim if succeeds {
@@ -162,6 +170,7 @@ pub fn suffix_letters(number: Size) -> Text {
 
 fn distinct_ids(works: [Work]) -> Set<Text> fails RepeatedId {
   claim fails == not works.all_distinct(work => work.id)
+  claim if fails RepeatedId(problem) { is_repeated(works, problem.id) }
   claim if succeeds {
     every id: Text { result.has(id) == is_listed(works, id) }
   }
@@ -194,6 +203,10 @@ pub spec fn is_valid_input(works: [Work], previous: Map<Text, Text>) -> Bool {
 
 pub spec fn is_listed(works: [Work], id: Text) -> Bool {
   any work in works { work.id == id }
+}
+
+pub spec fn is_repeated(works: [Work], id: Text) -> Bool {
+  any at, work in works { work.id == id and is_listed(works[..at], id) }
 }
 
 // A group is named by its author and year, as they're written in a key.

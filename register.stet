@@ -25,6 +25,7 @@ pub type Register {
 
 pub fn Register.of(keys: Map<Text, Text>) -> Register fails SharedKey {
   claim fails == not are_unique(keys)
+  claim if fails SharedKey(problem) { is_shared(keys, problem) }
   claim if succeeds { identical(result.keys, keys) }
 
   var holders = Map<Text, Text>()
@@ -86,6 +87,13 @@ pub spec fn are_unique(keys: Map<Text, Text>) -> Bool {
   every id, key in keys {
     every other_id, other_key in keys { id == other_id or key != other_key }
   }
+}
+
+// The problem names two different works, and a key that they both hold.
+pub spec fn is_shared(keys: Map<Text, Text>, problem: SharedKey) -> Bool {
+  problem.first_id != problem.second_id
+    and keys.get(problem.first_id) == problem.key
+    and keys.get(problem.second_id) == problem.key
 }
 
 pub spec fn is_taken(keys: Map<Text, Text>, key: [u8]) -> Bool {
