@@ -47,7 +47,7 @@ fn main() {
 - Different suffix numbers have different letters, and a larger number's are longer, or as long and later in the alphabet. Every run of letters is some number's.
 - The changes list each old key that changed or was dropped, once, and nothing else. Looking up an old citation in them leads to the same work's new key, or to none if it was dropped.
 - Unless the sort key fails, a call is refused exactly when an id is repeated or a previous key is shared. The refusal names such an id, or such a key and two works that hold it.
-- When the sort key looks up a month and title in a map, a missing work fails the call, and the failure names such a work. In stable mode that's only so for a new work.
+- Otherwise a call fails exactly when the sort key fails for a listed work, or in stable mode for a new one. If the sort key looks up a month and title in a map, the failure names a work that's missing.
 - The package's own code has no index or sum that can panic, and its loops end. Your sort key may still panic, or not return.
 
 ### Where the proofs stop
@@ -63,7 +63,7 @@ For another type, put a claim on your own function that calls the package, and `
 ## What's only tested
 - That keys are unique and kept even if the sort key gives a different answer each time.
 - Sort keys that are borrowed text alone.
-- That a failure reaches the caller from sort keys other than that lookup, and that bad input is refused before the sort key is asked.
+- That other sort keys' failures reach the caller unchanged, and that bad input is refused before the sort key is asked.
 - The order of the changes, which is that of the previous map.
 - Speed, with 200,000 works in one group.
 - That the example above prints what its comments say, and that `stet add` warns of no guard or loop.

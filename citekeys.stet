@@ -53,6 +53,11 @@ pub fn stable<K: Ordered, E>(
   claim if fails RepeatedId(problem) { is_repeated(works, problem.id) }
   claim if fails SharedKey(problem) { register.is_shared(previous, problem) }
 
+  // A sort key's failure is never swallowed, and only a new work's can stop the call.
+  claim if is_valid_input(works, previous) {
+    succeeds == every work in works { previous.has(work.id) or sort_key(work) succeeds }
+  }
+
   // No two works share a key, every old key is kept, and every work has one.
   claim if succeeds { register.are_unique(result.keys) }
   claim if succeeds {
@@ -119,6 +124,11 @@ pub fn fresh<K: Ordered, E>(
   // A refusal names works that are really at fault.
   claim if fails RepeatedId(problem) { is_repeated(works, problem.id) }
   claim if fails SharedKey(problem) { register.is_shared(previous, problem) }
+
+  // A sort key's failure is never swallowed, even for a work that's alone in its group.
+  claim if is_valid_input(works, previous) {
+    succeeds == every work in works { sort_key(work) succeeds }
+  }
 
   // No two works share a key, and just the listed works have one.
   claim if succeeds { register.are_unique(result.keys) }

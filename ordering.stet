@@ -9,6 +9,8 @@ fn sorted_new_works<K: Ordered, E>(
   previous: Map<Text, Text>,
   sort_key: readonly fn(Work) -> K fails E,
 ) -> List<Work> fails E {
+  claim succeeds == every work in works { previous.has(work.id) or sort_key(work) succeeds }
+
   // It has each new work once, and no others.
   claim if succeeds {
     every work in result { works.has(work) and not previous.has(work.id) }
