@@ -25,13 +25,15 @@ pub fn two_editions_later(
 
 // Returns what an old citation becomes after a fresh assignment, going by the changes alone, along
 // with the new keys. It leads to the same work as before, or to none if that work was dropped.
-pub fn replaced_citation(
+fn replaced_citation<K: Ordered, E>(
   cited_key: Text,
   works: [Work],
   previous: Map<Text, Text>,
-  title: readonly fn(Work) -> Text,
-) -> (Text?, Map<Text, Text>) {
-  claim succeeds == citekeys.is_valid_input(works, previous)
+  sort_key: readonly fn(Work) -> K fails E,
+) -> (Text?, Map<Text, Text>) fails RepeatedId | SharedKey | E {
+  claim succeeds
+    == (citekeys.is_valid_input(works, previous)
+      and every work in works { sort_key(work) succeeds })
   claim if succeeds {
     (citation, keys) = result
     every id, old_key in previous {
@@ -39,7 +41,7 @@ pub fn replaced_citation(
     }
   }
 
-  assignment = citekeys.fresh(works, previous, title)
+  assignment = citekeys.fresh(works, previous, sort_key)
   change = assignment.changes.first_where(change => change.old_key == cited_key)
     else return (cited_key, assignment.keys)
 
@@ -83,12 +85,14 @@ spec fn can_be_cited(works: [Work], keys: Map<Text, Text>) -> Bool {
 }
 
 // A generic function is proved once for each type that it's given. So this has all the claims of
-// stable, fresh and revise_and_publish proved for any sort key that has one of these types.
+// stable, fresh and the generic functions above proved for any sort key with one of these types.
 pub fn usual_sort_keys(
+  cited_key: Text,
   works: [Work],
   previous: Map<Text, Text>,
   month: readonly fn(Work) -> Int fails Undated,
   title: readonly fn(Work) -> Text fails Undated,
+  borrowed_title: readonly fn(Work) -> Str fails Undated,
   score: readonly fn(Work) -> F64 fails Undated,
   sure_month_and_title: readonly fn(Work) -> (Int, Text),
   month_and_title: readonly fn(Work) -> (Int, Text) fails Undated,
@@ -97,15 +101,26 @@ pub fn usual_sort_keys(
   month_and_score: readonly fn(Work) -> (Int, F64) fails Undated,
   month_day_and_title: readonly fn(Work) -> (Int, Int, Text) fails Undated,
 ) {
-  _ = revise_and_publish(works, previous, month)
-  _ = revise_and_publish(works, previous, title)
-  _ = revise_and_publish(works, previous, score)
-  _ = revise_and_publish(works, previous, sure_month_and_title)
-  _ = revise_and_publish(works, previous, month_and_title)
-  _ = revise_and_publish(works, previous, month_and_borrowed_title)
-  _ = revise_and_publish(works, previous, month_and_day)
-  _ = revise_and_publish(works, previous, month_and_score)
-  _ = revise_and_publish(works, previous, month_day_and_title)
+  prove_for(cited_key, works, previous, month)
+  prove_for(cited_key, works, previous, title)
+  prove_for(cited_key, works, previous, borrowed_title)
+  prove_for(cited_key, works, previous, score)
+  prove_for(cited_key, works, previous, sure_month_and_title)
+  prove_for(cited_key, works, previous, month_and_title)
+  prove_for(cited_key, works, previous, month_and_borrowed_title)
+  prove_for(cited_key, works, previous, month_and_day)
+  prove_for(cited_key, works, previous, month_and_score)
+  prove_for(cited_key, works, previous, month_day_and_title)
+}
+
+fn prove_for<K: Ordered, E>(
+  cited_key: Text,
+  works: [Work],
+  previous: Map<Text, Text>,
+  sort_key: readonly fn(Work) -> K fails E,
+) fails RepeatedId | SharedKey | E {
+  _ = revise_and_publish(works, previous, sort_key)
+  _ = replaced_citation(cited_key, works, previous, sort_key)
 }
 
 // Looks up each work's month and title. A work that's missing from the dates stops the revision
