@@ -46,7 +46,7 @@ fn main() {
 - In a fresh assignment, a work has no suffix exactly when it's alone in its group. For a new work in stable mode, the bare key also has to be free, and works that are only in the previous map count as company.
 - Different suffix numbers have different letters, and a larger number's are longer, or as long and later in the alphabet. Every run of letters is some number's.
 - The changes list each old key that changed or was dropped, once, and nothing else. Looking up an old citation in them leads to the same work's new key, or to none if it was dropped.
-- Unless the sort key fails, a call is refused exactly when an id is repeated or a previous key is shared. The refusal names such an id, or such a key and two works that hold it.
+- A call is refused exactly when an id is repeated or a previous key is shared. The refusal names such an id, or such a key and two works that hold it.
 - Otherwise a call fails exactly when the sort key fails for a listed work, or in stable mode for a new one. If the sort key looks up a month and title in a map, the failure names a work that's missing.
 - The package's own code has no index or sum that can panic, and its loops end. Your sort key may still panic, or not return.
 

@@ -45,9 +45,9 @@ pub fn stable<K: Ordered, E>(
   previous: Map<Text, Text>,
   sort_key: readonly fn(Work) -> K fails E,
 ) -> Assignment fails RepeatedId | SharedKey | E {
-  // Only bad input is refused, unless sort_key itself fails.
+  // Only bad input is refused, and it always is, even if sort_key would have failed too.
   claim if succeeds { is_valid_input(works, previous) }
-  claim if fails RepeatedId(_) or fails SharedKey(_) { not is_valid_input(works, previous) }
+  claim (fails RepeatedId(_) or fails SharedKey(_)) == not is_valid_input(works, previous)
 
   // A refusal names works that are really at fault.
   claim if fails RepeatedId(problem) { is_repeated(works, problem.id) }
@@ -117,9 +117,9 @@ pub fn fresh<K: Ordered, E>(
   previous: Map<Text, Text>,
   sort_key: readonly fn(Work) -> K fails E,
 ) -> Assignment fails RepeatedId | SharedKey | E {
-  // Only bad input is refused, unless sort_key itself fails.
+  // Only bad input is refused, and it always is, even if sort_key would have failed too.
   claim if succeeds { is_valid_input(works, previous) }
-  claim if fails RepeatedId(_) or fails SharedKey(_) { not is_valid_input(works, previous) }
+  claim (fails RepeatedId(_) or fails SharedKey(_)) == not is_valid_input(works, previous)
 
   // A refusal names works that are really at fault.
   claim if fails RepeatedId(problem) { is_repeated(works, problem.id) }
