@@ -56,12 +56,11 @@ Stet proves `stable` and `fresh` separately for each type of sort key. They're p
 - `Int`, `Text`, `Str` or `F64`
 - `(Int, Text)`, `(Int, Str)`, `(Int, Int)`, `(Int, F64)` or `(Int, Int, Text)`
 
-The sort key may fail, and one type of failure stands in for yours.
+The sort key may fail, and one type of failure stands in for yours. For a sort key that returns random numbers, test/importer.sh proves that every work still gets a key of its own, and that old keys are kept.
 
 For another type, put a claim on your own function that calls the package, and `stet prove` tries the proofs again for your sort key. test/importer.sh has an example. The proofs assume that Stet's standard library, which does the sorting, keeps its own claims.
 
 ## What's only tested
-- That keys are unique and kept even if the sort key gives a different answer each time.
 - That other sort keys' failures reach the caller unchanged, and that bad input is refused before the sort key is asked.
 - The order of the changes, which is that of the previous map.
 - Speed, with 200,000 works in one group.

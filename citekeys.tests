@@ -214,7 +214,7 @@ test "sort keys that have a NaN in them go last, in the order of the list" {
     == key_map([("moths", "Lee2019a"), ("ants", "Lee2019b"), ("bees", "Lee2019c")])
 }
 
-// No proof covers a sort key that has effects. std sorts more than 20 items in another way.
+// std sorts more than 20 items in another way.
 test "keys are unique and kept even if the sort key gives a new answer each time" {
   count = each(3, 20, 21, 60)
   works = List.filled_by(count, n => lee("{n}"))

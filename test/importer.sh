@@ -46,3 +46,38 @@ fn main() {
 }
 END
 stet prove --thorough
+
+# Keys are unique and kept even if the sort key gives a new answer each time. That can't be proved
+# in the package, whose `must be proved` refuses a sort key that its claims about order leave out.
+cat > src/main.stet <<'END'
+import local/citekeys { Work }
+
+spec fn can_be_cited(works: [Work], keys: Map<Text, Text>) -> Bool {
+  every work in works {
+    keys.get(work.id) is some(cited) and every id, key in keys { (key == cited) == (id == work.id) }
+  }
+}
+
+fn revise(works: [Work], previous: Map<Text, Text>) -> Map<Text, Text> {
+  claim succeeds == citekeys.is_valid_input(works, previous)
+  claim if succeeds { can_be_cited(works, result) }
+  claim if succeeds {
+    every id, key in previous { result.get(id) == key }
+  }
+
+  citekeys.stable(works, previous, _ => Random.below(9)).keys
+}
+
+fn publish(works: [Work], previous: Map<Text, Text>) -> Map<Text, Text> {
+  claim succeeds == citekeys.is_valid_input(works, previous)
+  claim if succeeds { can_be_cited(works, result) }
+
+  citekeys.fresh(works, previous, _ => Random.below(9)).keys
+}
+
+fn main() {
+  works = Env.args().map(id => Work { id: "{id}", author: "Lee", year: 2019 })
+  Console.print("{publish(works, revise(works, Map()))}")
+}
+END
+stet prove --thorough
