@@ -62,6 +62,7 @@ For another type, put a claim on your own function that calls the package, and `
 
 ## What's only tested
 - That other sort keys' failures reach the caller unchanged, and that bad input is refused before the sort key is asked.
+- The order of the letters for a `Bool`, a `u64`, a `Duration`, a list of floats and a record.
 - The order of the changes, which is that of the previous map.
 - Speed, with 200,000 works in one group.
 - That the example above prints what its comments say, and that `stet add` warns of no guard or loop.

@@ -227,3 +227,39 @@ test "keys are unique and kept even if the sort key gives a new answer each time
   expect Set.of(works.map(work => revision[work.id])) == all_keys
   expect Set.of(works.map(work => published[work.id])) == all_keys
 }
+
+// Each row has sort keys that tie, and the rows are in the order that their works must be lettered.
+fn check_order<K: Ordered + Copy>(rows: [List<K>]) {
+  pool = rows.flat_map(row => row)
+  ranks = List.filled_by(rows.size, rank => List.filled(rows[rank].size, rank)).flat_map(row => row)
+  picks = List.filled_by(each(7, 20, 21, 60), n => (100 - n) % pool.size)
+  works = List.filled_by(picks.size, n => lee("{n}"))
+  pick_of = Map.of_pairs(List.filled_by(picks.size, n => ("{n}", picks[n])))
+  expect first_keys(works, work => pool[pick_of[work.id]])
+    == first_keys(works, work => ranks[pick_of[work.id]])
+}
+
+data Rating { stars: Int, score: F64 }
+
+Rating is Ordered
+
+test "sort keys of types that no proof covers give the same letters as their ranks" {
+  nan = 0.0 / 0.0
+  match each(0..5) {
+    0 => check_order<Bool>([[false], [true]])
+    1 => check_order<u64>([[0], [1], [u64.max_value()]])
+    2 => check_order<Duration>([[0s], [1s, 1000ms], [2h]])
+    3 => check_order<List<F64>>([
+      [[]],
+      [[1.0]],
+      [[1.0, 0.0], [1.0, -0.0]],
+      [[2.0]],
+      [[1.0, nan], [nan]],
+    ])
+    else => check_order<Rating>([
+      [Rating { stars: 1, score: 9.0 }],
+      [Rating { stars: 2, score: 0.5 }],
+      [Rating { stars: 1, score: nan }, Rating { stars: 0, score: nan }],
+    ])
+  }
+}
