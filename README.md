@@ -28,15 +28,16 @@ fn main() {
 |-|-|
 | `stable(works, previous, sort_key)` | Keeps every key in `previous`, even for works that are no longer listed. New works take the first free letters, in the order of their sort keys. |
 | `fresh(works, previous, sort_key)` | Letters every group again from a. `previous` is only used to list the changes. |
-| `suffix_letters(number)` | Returns "" for 0, "a" for 1 and "aa" for 27. |
+| `suffix_letters(number)` | Returns "" for 0, "a" for 1 and "aa" for 27. A number below 0 or above 2^56 panics. |
 | `work.bare_key()` | Returns the key without a suffix. Works with the same one make up a *group*. |
 
 - A work's `id` is your own name for it, and has to stay the same from one assignment to the next.
+- Spell each author one way. Names that differ in case, or in how an accent is encoded, are different authors, so their keys can look the same.
 - Both modes return `keys`, a map from id to key, and `changes`. Save `keys`, and pass it as `previous` next time. The first time, pass `Map()`.
 - `sort_key` returns anything that `<` compares, such as a number, a text or a tuple. Works that tie stay in the order that you listed them in, and a sort key with a NaN in it goes last. If it fails, so does the call, with the same failure.
 - A call fails with `RepeatedId` if two works have the same id, and with `SharedKey` if two works in `previous` have the same key.
 
-**Apply the changes to whole keys, in one pass.** Two works may have swapped keys, and Lee2019 is the start of Lee2019a, so replacing one after another would corrupt the citations. A change whose `new_key` is none is for a work that you dropped. Remove its citations, since its old key may now be another work's. demo/main.stet shows a safe replacement.
+**Apply the changes to whole keys, in one pass.** Two works may have swapped keys, and Lee2019 is both the start of Lee2019a and the last word of "van Lee2019", so replacing one after another, or word by word, would corrupt the citations. A change whose `new_key` is none is for a work that you dropped. Remove its citations, since its old key may now be another work's. demo/main.stet shows a safe replacement.
 
 ## What's proved
 - Every listed work gets a key, and no two works share one.
@@ -58,7 +59,7 @@ Stet proves `stable` and `fresh` separately for each type of sort key. They're p
 
 The sort key may fail, and one type of failure stands in for yours. For a sort key that returns random numbers, test/importer.sh proves that every work still gets a key of its own, and that old keys are kept.
 
-For another type, put a claim on your own function that calls the package, and `stet prove` tries the proofs again for your sort key. test/importer.sh has an example. The proofs assume that Stet's standard library, which does the sorting, keeps its own claims.
+For another type, put a claim on your own function that calls the package, and `stet prove` tries to prove that claim for your sort key. test/importer.sh has an example. The proofs assume that Stet's standard library, which does the sorting, keeps its own claims.
 
 ## What's only tested
 - That other sort keys' failures reach the caller unchanged, and that bad input is refused before the sort key is asked.
