@@ -1,13 +1,15 @@
-// Assigns author-year citation keys, such as Lee2019a and Lee2019b.
+// Assigns author-year citation keys, such as Lee2019a and Lee2019b, and reads and updates the
+// manuscripts that cite them.
 
 pub module
 
-part groups, lettering, ordering
+part groups, lettering, manuscripts, ordering
 
 must be proved
 must only panic explicitly
 must terminate
 
+import ./mentions
 import ./register { Register }
 import ./suffix
 

@@ -40,6 +40,9 @@ pub fn Register.of(keys: Map<Text, Text>) -> Register fails SharedKey {
   Register { keys, holders, taken_up_to: Map() }
 }
 
+// Returns the id of the work that has this key.
+pub fn Register.holder(self, key: Str) -> Str? { try @holders.get(key) }
+
 // Gives a new work the bare key if it's alone in its group and that key is free, and otherwise the
 // first letters that are free. A work that has a key already keeps it.
 pub fn Register.add(edit self, id: Str, bare_key: Str, is_alone: Bool) {

@@ -16,7 +16,7 @@ pub fn letters(number: Int) -> Text {
   text
 }
 
-const lowercase = ascii_set("abcdefghijklmnopqrstuvwxyz")
+pub const lowercase = ascii_set("abcdefghijklmnopqrstuvwxyz")
 
 // Returns a key without its suffix. A year ends in a digit, so this never reaches the author.
 pub fn strip(key: Str) -> Str {
