@@ -9,7 +9,7 @@ must be proved
 must only panic explicitly
 must terminate
 
-import ./mentions
+import ./mentions { Place }
 import ./register { Register }
 import ./suffix
 

@@ -18,14 +18,100 @@ pub fn read_manuscript(manuscript: Str, keys: Map<Text, Text>) -> Reading fails 
   given = Register.of(keys)
   var citations = List<Citation>(), strays = List<Stray>(), cited = Set<Text>()
   for mention in mentions.find(manuscript, keys) {
-    spelling = mentions.text_at(manuscript, mention.place)
-    if given.holder(spelling) is some(id) {
-      citations.push(Citation { id, key: spelling, line: mention.line })
+    if given.holder(mention.spelling) is some(id) {
+      citations.push(Citation { id, key: mention.spelling, line: mention.line })
       cited.add(id)
     } else {
-      strays.push(Stray { spelling, line: mention.line })
+      strays.push(Stray { spelling: mention.spelling, line: mention.line })
     }
   }
 
   Reading { citations, strays, uncited: keys.keys().filter(id => not cited.has(id)) }
+}
+
+// Every citation of a work that has no key in the new map, in the manuscript's order.
+pub data MissingKeys { citations: List<Citation> }
+
+MissingKeys is Shown {
+  fn text(self) -> Text {
+    listed = @citations.map(cited => "{cited.id} (cited as {cited.key} on line {cited.line})")
+    "the new map has no key for {listed.join(", ")}"
+  }
+}
+
+// The first line of the updated manuscript on which a citation would be gained, lost or changed.
+pub data Misread { line: Int }
+
+Misread is Shown {
+  fn text(self) -> Text {
+    "with the new keys, a citation would be gained, lost or changed on line {@line}"
+  }
+}
+
+// Replaces each citation, as old_keys reads it, with its work's key in new_keys, and leaves every
+// other byte alone. The first of the failures that applies is the one that's given.
+pub fn update_manuscript(
+  manuscript: Str,
+  old_keys: Map<Text, Text>,
+  new_keys: Map<Text, Text>,
+) -> Text fails SharedKey | MissingKeys | Misread {
+  old_register = Register.of(old_keys)
+  new_register = Register.of(new_keys)
+  (updated, replaced) =
+    replace_citations(manuscript, find_cited(manuscript, old_register), new_keys)
+
+  // No two works share a new key, so a citation in the same place is of the same work.
+  found = find_cited(updated, new_register).map(cited => cited.place)
+  if first_difference(replaced, found) is some(at) {
+    fail Misread { line: 1 + updated.bytes.first_items(at).count(byte => byte == '\n') }
+  }
+
+  updated
+}
+
+data Cited { place: Place, citation: Citation }
+
+fn find_cited(manuscript: Str, given: Register) -> List<Cited> {
+  mentions.find(manuscript, given.keys).filter_map(mention => {
+    id = try given.holder(mention.spelling)
+    Cited {
+      place: mention.place,
+      citation: Citation { id, key: mention.spelling, line: mention.line },
+    }
+  })
+}
+
+// Returns the new text, and the place of each new key in it.
+fn replace_citations(
+  manuscript: Str,
+  all_cited: [Cited],
+  new_keys: Map<Text, Text>,
+) -> (Text, List<Place>) fails MissingKeys {
+  var updated = "", places = List<Place>(), missing = List<Citation>(), done = 0
+  for cited in all_cited {
+    updated.add(mentions.between(manuscript, done, cited.place.start))
+    start = updated.size
+    if new_keys.get(cited.citation.id) is some(key) {
+      updated.add(key)
+    } else {
+      missing.push(cited.citation)
+    }
+
+    places.push(Place { start, end: updated.size })
+    done = cited.place.end
+  }
+
+  if not missing.is_empty() { fail MissingKeys { citations: missing } }
+  updated.add(mentions.between(manuscript, done, manuscript.size))
+  (updated, places)
+}
+
+// Returns the start of the first place that's in only one of two lists, which are both in order.
+fn first_difference(a: [Place], b: [Place]) -> Size? {
+  same = a.common_prefix(b).size
+  match (a.get(same), b.get(same)) {
+    (some(first), some(second)) => min(first.start, second.start)
+    (some(only), none) | (none, some(only)) => only.start
+    (none, none) => none
+  }
 }

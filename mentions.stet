@@ -4,9 +4,9 @@ import ./matcher
 import ./suffix
 
 // start and end are offsets in bytes.
-pub data Place { start: Int, end: Int }
+pub data Place { start: Size, end: Int }
 
-pub data Mention { place: Place, line: Int }
+pub data Mention { place: Place, spelling: Str, line: Int }
 
 // Reads from the start, takes the longest mention that begins at each place, and goes on after it.
 pub fn find(text: Str, keys: Map<Text, Text>) -> List<Mention> {
@@ -17,7 +17,7 @@ pub fn find(text: Str, keys: Map<Text, Text>) -> List<Mention> {
   for start, size in sizes {
     if start >= next and size > 0 and not is_word_byte(text, start - 1) {
       end = end_of_suffix(text, start + size)
-      found.push(Mention { place: Place { start, end }, line })
+      found.push(Mention { place: Place { start, end }, spelling: between(text, start, end), line })
       next = end
     }
 
@@ -29,12 +29,11 @@ pub fn find(text: Str, keys: Map<Text, Text>) -> List<Mention> {
 
 // The slice is never none. A panic in its place would be reported to every importer, since
 // `stet add` doesn't read the claims that rule it out.
-pub fn text_at(text: Str, place: Place) -> Str {
-  proved require place.start <= place.end
-  proved require text.is_boundary(place.start), text.is_boundary(place.end)
-  claim result == text.bytes[place.start..place.end]
+pub fn between(text: Str, start: Int, end: Int) -> Str {
+  proved require start <= end, text.is_boundary(start), text.is_boundary(end)
+  claim result == text.bytes[start..end]
 
-  text.slice(place.start, place.end) else ""
+  text.slice(start, end) else ""
 }
 
 // Searching for a stem finds its keys and its strays alike.

@@ -1,4 +1,6 @@
-import citekeys { Citation, Reading, SharedKey, Stray, read_manuscript }
+import citekeys {
+  Citation, Misread, MissingKeys, Reading, SharedKey, Stray, read_manuscript, update_manuscript,
+}
 
 fn key_map(take pairs: List<(Text, Text)>) -> Map<Text, Text> { Map.of_pairs(pairs) }
 
@@ -71,4 +73,106 @@ test "only line feeds end lines, and one in a key counts too" {
 test "shorthand cites only its whole key, and a key in an address counts" {
   expect read_manuscript("Lee2019a,b\nhttps://example.org/Ok2021.pdf", old_keys()).citations
     == [citation("bees", "Lee2019a", 1), citation("moths", "Ok2021", 2)]
+}
+
+fn new_keys() -> Map<Text, Text> {
+  key_map([
+    ("ants", "Lee2019a"),
+    ("bees", "Lee2019b"),
+    ("wasps", "Lee2019c"),
+    ("moths", "Ok2021a"),
+    ("flies", "Ok2021b"),
+  ])
+}
+
+test "keys that trade places are updated in any markup, and can be changed back" {
+  draft = "\\cite\{Lee2019a,Lee2019b}\r\n[@Lee2019c; @Ok2021], “Ok2021a”"
+  published = "\\cite\{Lee2019b,Lee2019c}\r\n[@Lee2019a; @Ok2021a], “Ok2021b”"
+  expect update_manuscript(draft, old_keys(), new_keys()) == published
+  expect update_manuscript(published, new_keys(), old_keys()) == draft
+}
+
+test "updating leaves strays and near misses alone" {
+  expect update_manuscript(mixed, old_keys(), new_keys())
+    == "Lee2019c and Lee2019\nMcLee2019a Lee2019aB Lee20190 lee2019a Kim2020\n见Ok2021a的 _Lee2019c_ Lee2019ab"
+}
+
+test "a key inside a longer key or a stray isn't updated" {
+  before = key_map([("x", "Lee2019"), ("y", "van Lee2019")])
+  after = key_map([("x", "Lee2019b"), ("y", "van Lee2019"), ("z", "Lee2019a")])
+  expect update_manuscript("van Lee2019, Lee2019, van Lee2019b", before, after)
+    == "van Lee2019, Lee2019b, van Lee2019b"
+}
+
+test "handwritten keys and empty manuscripts are updated" {
+  before = key_map([("k", "knuth"), ("e", "")])
+  expect update_manuscript("knuth, not knuths", before, key_map([("k", "Knuth1984")]))
+    == "Knuth1984, not knuths"
+  expect update_manuscript("", old_keys(), new_keys()) == ""
+}
+
+test "only a work that's cited needs a new key" {
+  fewer = key_map([("wasps", "Lee2019a"), ("ants", "Lee2019b"), ("moths", "Ok2021")])
+  expect update_manuscript("Lee2019b", old_keys(), fewer) == "Lee2019a"
+
+  _ = update_manuscript(
+    "Lee2019a Lee2019b\n\nOk2021a Lee2019a",
+    old_keys(),
+    fewer,
+  ) catch MissingKeys(problem) {
+    expect problem.citations == [
+      citation("bees", "Lee2019a", 1),
+      citation("flies", "Ok2021a", 3),
+      citation("bees", "Lee2019a", 3),
+    ]
+
+    return
+  }
+
+  panic("the update should have been refused")
+}
+
+test "an update is refused if a citation would be gained" {
+  expect update_manuscript("Ok2021\nOk2021b", old_keys(), new_keys()) fails Misread { line: 2 }
+}
+
+test "an update is refused if a citation would become another work's" {
+  after = key_map([("x", "Lee2019a"), ("y", "van Lee2019a")])
+  expect update_manuscript("van Lee2019", key_map([("x", "Lee2019")]), after) fails Misread {
+    line: 1,
+  }
+}
+
+test "an update is refused if a citation would be lost, to an empty key or in a stray" {
+  before = key_map([("x", "Lee2019")])
+  after = each(key_map([("x", "")]), key_map([("x", "Lee2019b"), ("y", "van\nLee2019a")]))
+  expect update_manuscript("\nvan\nLee2019", before, after) fails Misread { line: 3 }
+}
+
+test "a misread line is the result's, and is where the first wrong citation begins" {
+  before = key_map([("x", "X1"), ("y", "Y1")])
+  after = key_map([("x", "two\nlines"), ("y", "Y2"), ("z", "van\nY2")])
+  expect update_manuscript("X1 X1\nvan\nY1\nY2", before, after) fails Misread { line: 4 }
+}
+
+test "an update is refused for the first reason that applies" {
+  text = "Ok2021b\nLee2019a"
+  shared_old = key_map([("c", "Y1"), ("d", "Y1")])
+  shared_new = key_map([("a", "X1"), ("b", "X1")])
+  expect update_manuscript(text, shared_old, shared_new) fails SharedKey { key: "Y1", .. }
+  expect update_manuscript(each(text, ""), old_keys(), shared_new) fails SharedKey { key: "X1", .. }
+  expect update_manuscript(text, old_keys(), key_map([("flies", "Ok2021b")])) fails MissingKeys {
+    ..,
+  }
+}
+
+test "each refusal has a readable message" {
+  missing = MissingKeys {
+    citations: [citation("bees", "Lee2019a", 1), citation("flies", "Ok2021a", 3)],
+  }
+
+  expect "{missing}"
+    == "the new map has no key for bees (cited as Lee2019a on line 1), flies (cited as Ok2021a on line 3)"
+  expect "{Misread { line: 2 }}"
+    == "with the new keys, a citation would be gained, lost or changed on line 2"
 }
