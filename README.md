@@ -1,5 +1,5 @@
 # citekeys
-A Stet package that assigns author-year citation keys, such as Lee2019a and Lee2019b. Your sort key decides the order of the letters, which carry on past z as aa, ab and so on. Keys that are already in circulation can be kept as they are.
+A Stet package that assigns author-year citation keys, such as Lee2019a and Lee2019b. Your sort key decides the order of the letters, which carry on past z as aa, ab and so on. Keys that are already in circulation can be kept as they are. It also reads a manuscript's citations, and carries new keys into it.
 
 Add it to your project with `stet add PATH/TO/THIS/FOLDER local/citekeys`, and then:
 
@@ -17,10 +17,13 @@ fn main() {
   revision = citekeys.stable([bees, ants], draft.keys, work => months[work.id])
   Console.print("{revision.keys["bees"]} {revision.keys["ants"]}")  // Lee2019 Lee2019a
 
+  manuscript = "Bees swarm [Lee2019], and so do ants [Lee2019a]."
+  reading = citekeys.read_manuscript(manuscript, revision.keys)
+  Console.print("{reading.citations.size} cited, {reading.strays.size} stray")  // 2 cited, 0 stray
+
   published = citekeys.fresh([bees, ants], revision.keys, work => months[work.id])
-  for change in published.changes {
-    Console.print("{change.old_key} -> {change.new_key else "dropped"}")  // Lee2019 -> Lee2019b
-  }
+  updated = citekeys.update_manuscript(manuscript, revision.keys, published.keys)
+  Console.print(updated)  // Bees swarm [Lee2019b], and so do ants [Lee2019a].
 }
 ```
 
@@ -28,16 +31,36 @@ fn main() {
 |-|-|
 | `stable(works, previous, sort_key)` | Keeps every key in `previous`, even for works that are no longer listed. New works take the first free letters, in the order of their sort keys. |
 | `fresh(works, previous, sort_key)` | Letters every group again from a. `previous` is only used to list the changes. |
+| `read_manuscript(manuscript, keys)` | Returns the `citations` (id, key and line) and the `strays` (spelling and line) in order, and the `uncited` ids in the map's order. |
+| `update_manuscript(manuscript, old_keys, new_keys)` | Returns the manuscript with each citation replaced by its work's new key. Every other byte stays. |
 | `suffix_letters(number)` | Returns "" for 0, "a" for 1 and "aa" for 27. A number below 0 or above 2^56 panics. |
 | `work.bare_key()` | Returns the key without a suffix. Works with the same one make up a *group*. |
 
 - A work's `id` is your own name for it, and has to stay the same from one assignment to the next.
 - Spell each author one way. Names that differ in case, or in how an accent is encoded, are different authors, so their keys can look the same.
-- Both modes return `keys`, a map from id to key, and `changes`. Save `keys`, and pass it as `previous` next time. The first time, pass `Map()`.
+- Both modes return `keys`, a map from id to key, and `changes`. Save `keys`, and pass it as `previous` next time. The first time, pass `Map()`. A change whose `new_key` is none is for a work that you dropped.
 - `sort_key` returns anything that `<` compares, such as a number, a text or a tuple. Works that tie stay in the order that you listed them in, and a sort key with a NaN in it goes last. If it fails, so does the call, with the same failure.
-- A call fails with `RepeatedId` if two works have the same id, and with `SharedKey` if two works in `previous` have the same key.
+- An assignment fails with `RepeatedId` if two works have the same id, and with `SharedKey` if two works in `previous` have the same key.
 
-**Apply the changes to whole keys, in one pass.** Two works may have swapped keys, and Lee2019 is both the start of Lee2019a and the last word of "van Lee2019", so replacing one after another, or word by word, would corrupt the citations. A change whose `new_key` is none is for a work that you dropped. Remove its citations, since its old key may now be another work's. demo/main.stet shows a safe replacement.
+## From a draft to a published manuscript
+1. **Draft.** Assign keys with `fresh`, and save the map with the manuscript.
+2. **Revise.** Add works with `stable`. No key changes, so the text needs no update.
+3. **Check.** Call `read_manuscript`. Mend the strays, and decide whether to keep the works that are never cited.
+4. **Publish.** Call `fresh` for the final keys, and then `update_manuscript` with the map that the text was written with and the new one. They can be any number of assignments apart, or written by hand. Save the new text and the new map together, since updating a text twice would move its citations to other works.
+
+A manuscript is any text, whatever its markup. A *citation* is one of the map's keys, byte for byte, with no ASCII letter or digit right before or after it. A *stray* stands whole in the same way, and is a key that ends in a digit and any letters a to z, but with other letters or none, so that it's no key of the map. Beside Lee2019a and Lee2019b, both Lee2019 and Lee2019d are strays. Reading goes from the start and takes the longest of either, so if "van Lee2019" is a key, it doesn't also cite Lee2019. Lines count from 1, and each line feed ends one.
+
+An update returns no text if one of these applies, and fails with the first that does. Each has a readable message.
+
+| Failure | Why | What it holds |
+|-|-|-|
+| `SharedKey` | Two works share a key in the old map, or else in the new one. Reading refuses such a map too. | The key and two of its works |
+| `MissingKeys` | A cited work has no key in the new map. Dropping a work that's never cited is fine. | Every such citation, in order |
+| `Misread` | By the new map, the result wouldn't have exactly the replaced citations, as when a stray would become some work's key. | The first `line` of that result on which a citation would be gained, lost or changed |
+
+The package knows nothing of markup, which has two limits:
+- A key inside a file name or an address counts as a citation, so `figures/Lee2019a.png` is updated too.
+- In shorthand such as `Lee2019a,b` only the whole key counts. The `b` is neither read nor updated, so write both keys out first.
 
 ## What's proved
 - Every listed work gets a key, and no two works share one.

@@ -35,8 +35,8 @@ pub type SharedKey = register.SharedKey
 // new_key is none for a work that's no longer listed. Its old key may now belong to another work.
 pub data Change { id: Text, old_key: Text, new_key: Text? }
 
-// keys has each work's key, by its id. changes is in the order of the previous map, and has to be
-// applied to whole keys and in one pass, since two works may have swapped their keys.
+// keys has each work's key, by its id. changes is in the order of the previous map. Two works may
+// have swapped their keys, so use update_manuscript to carry them into a text.
 pub data Assignment { keys: Map<Text, Text>, changes: List<Change> }
 
 // Keeps every key in previous, even that of a work that's no longer listed, so there are never any

@@ -1,5 +1,5 @@
 // Follows a manuscript's keys from its first draft, through a revision, to publication.
-import citekeys { Change, Work }
+import citekeys { Work }
 
 data Paper { id: Text, author: Text, year: Int, month: Int }
 
@@ -9,13 +9,6 @@ fn works_of(papers: [Paper]) -> List<Work> {
 
 fn print_keys(stage: Str, keys: Map<Text, Text>) {
   Console.print("{stage}: {keys.map((id, key) => "{key} ({id})").sorted().join(", ")}")
-}
-
-// Looks up each whole citation once. Replacing one key after another would go wrong when two works
-// swap keys, or when one key is the start of another.
-fn update_citations(cited_keys: [Text], changes: [Change]) -> List<Text> {
-  new_keys = Map.of(changes, change => (change.old_key, change.new_key else "MISSING"))
-  cited_keys.map(key => new_keys.get(key) else key)
 }
 
 fn main() {
@@ -38,8 +31,7 @@ fn main() {
   published = citekeys.fresh(works_of(papers), revision.keys, work => months[work.id])
   print_keys("Published", published.keys)
 
-  cited: List<Text> = ["Lee2019a", "Lee2019c", "Okafor2021"]
-  Console.print(
-    "[{cited.join("; ")}] becomes [{update_citations(cited, published.changes).join("; ")}]"
-  )
+  manuscript = "[Lee2019a; Lee2019c; Okafor2021]"
+  updated = citekeys.update_manuscript(manuscript, revision.keys, published.keys)
+  Console.print("{manuscript} becomes {updated}")
 }
