@@ -9,7 +9,7 @@ must be proved
 must only panic explicitly
 must terminate
 
-import ./mentions { Place }
+import ./mentions { Place, Span }
 import ./register { Register }
 import ./suffix
 

@@ -15,9 +15,40 @@ pub data Reading { citations: List<Citation>, strays: List<Stray>, uncited: List
 // A citation is a key with no ASCII letter or digit right before or after it. Where citations or
 // strays overlap, the one that begins first counts, and of those the longest.
 pub fn read_manuscript(manuscript: Str, keys: Map<Text, Text>) -> Reading fails SharedKey {
+  claim fails == not register.are_unique(keys)
+  claim if fails SharedKey(problem) { register.is_shared(keys, problem) }
+  claim if succeeds {
+    lists_citations(result.citations, manuscript, keys, citations_in(manuscript, keys))
+  }
+
+  claim if succeeds {
+    lists_strays(result.strays, manuscript, strays_in(manuscript, keys))
+  }
+
+  claim if succeeds {
+    result.uncited == keys.keys().filter(id => result.citations.all(citation => citation.id != id))
+  }
+
   given = Register.of(keys)
   var citations = List<Citation>(), strays = List<Stray>(), cited = Set<Text>()
-  for mention in mentions.find(manuscript, keys) {
+  spec spans = mentions.mentions_in(manuscript, keys)
+  for at, mention in mentions.find(manuscript, keys) {
+    invariant lists_citations(
+      citations,
+      manuscript,
+      keys,
+      spans[..at].filter(span => is_key_at(manuscript, keys, span)),
+    )
+    invariant lists_strays(
+      strays,
+      manuscript,
+      spans[..at].filter(span => not is_key_at(manuscript, keys, span)),
+    )
+    invariant every id: Text {
+      cited.has(id) == citations.any(citation => citation.id == id)
+    }
+
+    prove mention.place.span() == spans[at]
     if given.holder(mention.spelling) is some(id) {
       citations.push(Citation { id, key: mention.spelling, line: mention.line })
       cited.add(id)
@@ -113,5 +144,46 @@ fn first_difference(a: [Place], b: [Place]) -> Size? {
     (some(first), some(second)) => min(first.start, second.start)
     (some(only), none) | (none, some(only)) => only.start
     (none, none) => none
+  }
+}
+
+// The claims above are written in terms of these definitions, which are never compiled.
+
+spec fn citations_in(text: Str, keys: Map<Text, Text>) -> [Span] {
+  mentions.mentions_in(text, keys).filter(span => is_key_at(text, keys, span))
+}
+
+spec fn strays_in(text: Str, keys: Map<Text, Text>) -> [Span] {
+  mentions.mentions_in(text, keys).filter(span => not is_key_at(text, keys, span))
+}
+
+spec fn is_key_at(text: Str, keys: Map<Text, Text>, span: Span) -> Bool {
+  any _, key in keys { is_written_at(text, key, span) }
+}
+
+spec fn is_written_at(text: [u8], spelling: [u8], span: Span) -> Bool {
+  0 <= span.start <= span.end <= text.size and text[span.start..span.end] == spelling
+}
+
+spec fn is_citation_at(citation: Citation, text: Str, keys: Map<Text, Text>, span: Span) -> Bool {
+  keys.get(citation.id) == citation.key
+    and is_written_at(text, citation.key, span)
+    and citation.line == mentions.line_at(text, span.start)
+}
+
+spec fn lists_citations(
+  citations: [Citation],
+  text: Str,
+  keys: Map<Text, Text>,
+  spans: [Span],
+) -> Bool {
+  citations.size == spans.size
+    and every at, citation in citations { is_citation_at(citation, text, keys, spans[at]) }
+}
+
+spec fn lists_strays(strays: [Stray], text: Str, spans: [Span]) -> Bool {
+  strays.size == spans.size and every at, stray in strays {
+    is_written_at(text, stray.spelling, spans[at])
+      and stray.line == mentions.line_at(text, spans[at].start)
   }
 }

@@ -1,5 +1,7 @@
 // Finds a manuscript's mentions, which are its citations and its strays.
 
+part proofs/mentions
+
 import ./matcher
 import ./suffix
 
@@ -10,13 +12,24 @@ pub data Mention { place: Place, spelling: Str, line: Int }
 
 // Reads from the start, takes the longest mention that begins at each place, and goes on after it.
 pub fn find(text: Str, keys: Map<Text, Text>) -> List<Mention> {
-  patterns = keys.map((_, key) => marked(stem_or_key(key)))
-  sizes = matcher.longest_matches(patterns, marked(text))
+  claim result.map(mention => mention.place.span()) == mentions_in(text, keys)
+  claim every mention in result { is_described(text, mention) }
+
+  patterns = patterns_for(keys)
+  symbols = marked(text)
+  sizes = matcher.longest_matches(patterns, symbols)
 
   var found = List<Mention>(), next = 0, line = 1
   for start, size in sizes {
+    invariant found.map(mention => mention.place.span()) == mentions_before(text, keys, start)
+    invariant every mention in found { is_described(text, mention) }
+    invariant next == end_of(mentions_before(text, keys, start))
+    invariant line == line_at(text, start)
+
+    proof longest_match_is_longest_mention(text, keys, patterns, symbols, start, size)
     if start >= next and size > 0 and not is_word_byte(text, start - 1) {
       end = end_of_suffix(text, start + size)
+      proof mention_is_between_characters(text, keys, start, end)
       found.push(Mention { place: Place { start, end }, spelling: between(text, start, end), line })
       next = end
     }
@@ -36,8 +49,16 @@ pub fn between(text: Str, start: Int, end: Int) -> Str {
   text.slice(start, end) else ""
 }
 
+fn patterns_for(keys: Map<Text, Text>) -> List<List<u16>> {
+  claim are_patterns_for(result, keys)
+
+  keys.map((_, key) => marked(stem_or_key(key)))
+}
+
 // Searching for a stem finds its keys and its strays alike.
 fn stem_or_key(key: Str) -> Str {
+  claim result == pattern_of(key)
+
   stem = suffix.strip(key)
   if stem.bytes.last() is some(last) and last.is_digit() { stem } else { key }
 }
@@ -46,6 +67,7 @@ fn stem_or_key(key: Str) -> Str {
 // pattern's last byte is always marked, so it only matches where nothing else runs on from it.
 fn marked(text: [u8]) -> List<u16> {
   claim result.size == text.size
+  claim is_marked(result, text)
 
   List.filled_by(text.size, at => {
     can_end = not is_word_byte(text, end_of_suffix(text, at + 1))
@@ -55,9 +77,97 @@ fn marked(text: [u8]) -> List<u16> {
 
 // Steps over the letters a to z, if they follow a digit.
 fn end_of_suffix(text: [u8], at: Int) -> Int {
+  claim result == suffix_end(text, at)
+
   if 0 < at <= text.size and text[at - 1].is_digit() { text.skip(at, suffix.lowercase) } else { at }
 }
 
 fn is_word_byte(text: [u8], at: Int) -> Bool {
   text.get(at) is some(byte) and (byte.is_letter() or byte.is_digit())
+}
+
+// These say what a mention is, in the words of NOTES.md, and share no code with the search above.
+
+// A place in a text of any size.
+pub spec data Span { start: Int, end: Int }
+
+pub spec fn Place.span(self) -> Span { Span { start: @start, end: @end } }
+
+pub spec fn mentions_in(text: Str, keys: Map<Text, Text>) -> [Span] {
+  claim are_in_order(text, result)
+
+  mentions_before(text, keys, text.size)
+}
+
+// The mentions that begin before an offset.
+spec fn mentions_before(text: Str, keys: Map<Text, Text>, offset: Int) -> [Span] {
+  require offset <= text.size
+  claim are_in_order(text, result)
+
+  if offset <= 0 { return [] }
+  start = offset - 1
+  earlier = mentions_before(text, keys, start)
+  end = longest_end(text, keys, start, limit: text.size)
+  if end_of(earlier) <= start < end { earlier + [Span { start, end }] } else { earlier }
+}
+
+// Where the longest mention from start ends, or start if there's none.
+spec fn longest_end(text: Str, keys: Map<Text, Text>, start: Int, limit: Int) -> Int {
+  decreases limit - start
+  claim result == start or is_mention(text, keys, start, result)
+  claim every end in result + 1..limit + 1 { not is_mention(text, keys, start, end) }
+
+  if limit <= start { return start }
+  if is_mention(text, keys, start, limit) {
+    limit
+  } else {
+    longest_end(text, keys, start, limit - 1)
+  }
+}
+
+spec fn is_mention(text: [u8], keys: Map<Text, Text>, start: Int, end: Int) -> Bool {
+  0 <= start < end <= text.size
+    and not is_letter_or_digit(text, start - 1)
+    and not is_letter_or_digit(text, end)
+    and any _, key in keys { is_key_or_stray(text[start..end], key) }
+}
+
+spec fn is_key_or_stray(spelling: [u8], key: [u8]) -> Bool {
+  stem = without_letters(key)
+  spelling == key or (suffix.ends_in_digit(stem) and suffix.is_in_group(spelling, stem))
+}
+
+spec fn without_letters(key: [u8]) -> [u8] {
+  claim suffix.is_in_group(key, result)
+  claim result.size == 0 or not 'a' <= result[result.size - 1] <= 'z'
+
+  if key.last() is some('a'..='z') { without_letters(key[..key.size - 1]) } else { key }
+}
+
+spec fn is_letter_or_digit(text: [u8], at: Int) -> Bool {
+  0 <= at < text.size and text[at] is 'a'..='z' | 'A'..='Z' | '0'..='9'
+}
+
+pub spec fn line_at(text: [u8], offset: Int) -> Int {
+  require 0 <= offset <= text.size
+
+  1 + text[..offset].count(byte => byte == '\n')
+}
+
+pub spec fn end_of(spans: [Span]) -> Int { spans.last()?.end else 0 }
+
+// The spans are all inside the text, and each ends before the next begins.
+pub spec fn are_in_order(text: [u8], spans: [Span]) -> Bool {
+  every j, later in spans {
+    0 <= later.start <= later.end <= text.size and every i in 0..j { spans[i].end <= later.start }
+  }
+}
+
+pub spec fn is_described(text: Str, mention: Mention) -> Bool {
+  Span { start, end } = mention.place.span()
+  start < end
+    and text.is_boundary(start)
+    and text.is_boundary(end)
+    and mention.spelling == text.bytes[start..end]
+    and mention.line == line_at(text, start)
 }

@@ -41,7 +41,14 @@ pub fn Register.of(keys: Map<Text, Text>) -> Register fails SharedKey {
 }
 
 // Returns the id of the work that has this key.
-pub fn Register.holder(self, key: Str) -> Str? { try @holders.get(key) }
+pub fn Register.holder(self, key: Str) -> Str? {
+  claim match result {
+    some(id) => @keys.get(id) == key
+    none => not is_taken(@keys, key)
+  }
+
+  try @holders.get(key)
+}
 
 // Gives a new work the bare key if it's alone in its group and that key is free, and otherwise the
 // first letters that are free. A work that has a key already keeps it.
