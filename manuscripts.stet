@@ -86,14 +86,61 @@ pub fn update_manuscript(
   old_keys: Map<Text, Text>,
   new_keys: Map<Text, Text>,
 ) -> Text fails SharedKey | MissingKeys | Misread {
+  spec are_valid = register.are_unique(old_keys) and register.are_unique(new_keys)
+  spec before = citations_in(manuscript, old_keys)
+
+  // The result cites the same works in the same places, and nothing else has changed.
+  claim if succeeds {
+    is_replaced(manuscript, old_keys, before, result, new_keys, citations_in(result, new_keys))
+  }
+
+  claim (fails SharedKey(_)) == not are_valid
+  claim if fails SharedKey(problem) {
+    register.is_shared(if register.are_unique(old_keys) { new_keys } else { old_keys }, problem)
+  }
+
+  claim if are_valid {
+    missing = without_keys(read_manuscript(manuscript, old_keys).citations, new_keys)
+    if fails MissingKeys(problem) {
+      missing.size > 0 and problem.citations == missing
+    } else {
+      missing.size == 0
+    }
+  }
+
+  // The last refusal is only for a result that really would be misread, at that line first.
+  claim if fails Misread(problem) {
+    any updated: Text {
+      any after: List<Place> {
+        is_replaced(manuscript, old_keys, before, updated, new_keys, spans_of(after))
+          and is_first_misread_line(
+            problem.line,
+            updated,
+            spans_of(after),
+            citations_in(updated, new_keys),
+          )
+      }
+    }
+  }
+
   old_register = Register.of(old_keys)
   new_register = Register.of(new_keys)
-  (updated, replaced) =
-    replace_citations(manuscript, find_cited(manuscript, old_register), new_keys)
+  all_cited = find_cited(manuscript, old_register)
+  prove all_cited.map(cited => cited.citation) == read_manuscript(manuscript, old_keys).citations
+  (updated, replaced) = replace_citations(manuscript, all_cited, new_keys)
+  prove is_replaced(manuscript, old_keys, before, updated, new_keys, spans_of(replaced))
 
   // No two works share a new key, so a citation in the same place is of the same work.
   found = find_cited(updated, new_register).map(cited => cited.place)
+  prove spans_of(found) == citations_in(updated, new_keys)
   if first_difference(replaced, found) is some(at) {
+    prove at <= updated.size
+    prove is_first_misread_line(
+      mentions.line_at(updated, at),
+      updated,
+      spans_of(replaced),
+      spans_of(found),
+    )
     fail Misread { line: 1 + updated.bytes.first_items(at).count(byte => byte == '\n') }
   }
 
@@ -103,13 +150,32 @@ pub fn update_manuscript(
 data Cited { place: Place, citation: Citation }
 
 fn find_cited(manuscript: Str, given: Register) -> List<Cited> {
-  mentions.find(manuscript, given.keys).filter_map(mention => {
-    id = try given.holder(mention.spelling)
-    Cited {
-      place: mention.place,
-      citation: Citation { id, key: mention.spelling, line: mention.line },
+  spec spans = citations_in(manuscript, given.keys)
+
+  claim result.map(cited => cited.place.span()) == spans
+  claim lists_citations(result.map(cited => cited.citation), manuscript, given.keys, spans)
+  claim every cited in result {
+    manuscript.is_boundary(cited.place.start) and manuscript.is_boundary(cited.place.end)
+  }
+
+  spec all_spans = mentions.mentions_in(manuscript, given.keys)
+  var found = List<Cited>()
+  for at, mention in mentions.find(manuscript, given.keys) {
+    invariant found.map(cited => cited.place.span())
+      == all_spans[..at].filter(span => is_key_at(manuscript, given.keys, span))
+    invariant every cited in found {
+      is_citation_at(cited.citation, manuscript, given.keys, cited.place.span())
+        and manuscript.is_boundary(cited.place.start)
+        and manuscript.is_boundary(cited.place.end)
     }
-  })
+
+    prove mention.place.span() == all_spans[at]
+    id = given.holder(mention.spelling) else continue
+    citation = Citation { id, key: mention.spelling, line: mention.line }
+    found.push(Cited { place: mention.place, citation })
+  }
+
+  found
 }
 
 // Returns the new text, and the place of each new key in it.
@@ -118,8 +184,45 @@ fn replace_citations(
   all_cited: [Cited],
   new_keys: Map<Text, Text>,
 ) -> (Text, List<Place>) fails MissingKeys {
+  spec before = all_cited.map(cited => cited.place.span())
+  spec keyless = without_keys(all_cited.map(cited => cited.citation), new_keys)
+
+  proved require mentions.are_in_order(manuscript, before)
+  proved require every cited in all_cited {
+    manuscript.is_boundary(cited.place.start) and manuscript.is_boundary(cited.place.end)
+  }
+
+  claim if fails MissingKeys(problem) {
+    keyless.size > 0 and problem.citations == keyless
+  } else {
+    keyless.size == 0
+  }
+
+  claim if succeeds {
+    has_same_gaps(manuscript, before, result.0, spans_of(result.1))
+  }
+
+  claim if succeeds {
+    every at, cited in all_cited {
+      new_keys.get(cited.citation.id) is some(key)
+        and is_written_at(result.0, key, result.1[at].span())
+    }
+  }
+
   var updated = "", places = List<Place>(), missing = List<Citation>(), done = 0
-  for cited in all_cited {
+  for at, cited in all_cited {
+    invariant missing == without_keys(all_cited[..at].map(each => each.citation), new_keys)
+    invariant places.size == at and done == mentions.end_of(before[..at])
+    invariant updated.size == mentions.end_of(spans_of(places))
+    invariant mentions.are_in_order(updated, spans_of(places))
+    invariant every i in 0..at {
+      gap(updated, spans_of(places), i) == gap(manuscript, before, i)
+    }
+
+    invariant every i in 0..at {
+      is_written_at(updated, new_keys.get(all_cited[i].citation.id) else "", places[i].span())
+    }
+
     updated.add(mentions.between(manuscript, done, cited.place.start))
     start = updated.size
     if new_keys.get(cited.citation.id) is some(key) {
@@ -139,6 +242,11 @@ fn replace_citations(
 
 // Returns the start of the first place that's in only one of two lists, which are both in order.
 fn first_difference(a: [Place], b: [Place]) -> Size? {
+  proved require mentions.are_apart(spans_of(a)), mentions.are_apart(spans_of(b))
+  proved require every place in b { place.start < place.end }
+  claim (result is none) == (a == b)
+  claim if result is some(start) { is_first_difference(start, spans_of(a), spans_of(b)) }
+
   same = a.common_prefix(b).size
   match (a.get(same), b.get(same)) {
     (some(first), some(second)) => min(first.start, second.start)
@@ -150,6 +258,9 @@ fn first_difference(a: [Place], b: [Place]) -> Size? {
 // The claims above are written in terms of these definitions, which are never compiled.
 
 spec fn citations_in(text: Str, keys: Map<Text, Text>) -> [Span] {
+  claim mentions.are_in_order(text, result)
+  claim every span in result { span.start < span.end }
+
   mentions.mentions_in(text, keys).filter(span => is_key_at(text, keys, span))
 }
 
@@ -186,4 +297,56 @@ spec fn lists_strays(strays: [Stray], text: Str, spans: [Span]) -> Bool {
     is_written_at(text, stray.spelling, spans[at])
       and stray.line == mentions.line_at(text, spans[at].start)
   }
+}
+
+spec fn without_keys(citations: [Citation], keys: Map<Text, Text>) -> [Citation] {
+  citations.filter(citation => not keys.has(citation.id))
+}
+
+spec fn spans_of(places: [Place]) -> [Span] { places.map(place => place.span()) }
+
+// The two texts differ only in these spans, and each pair holds one work's old key and its new one.
+spec fn is_replaced(
+  text: Str,
+  old_keys: Map<Text, Text>,
+  before: [Span],
+  updated: Str,
+  new_keys: Map<Text, Text>,
+  after: [Span],
+) -> Bool {
+  has_same_gaps(text, before, updated, after) and every at, span in before {
+    any id, old_key in old_keys {
+      is_written_at(text, old_key, span)
+        and new_keys.get(id) is some(new_key)
+        and is_written_at(updated, new_key, after[at])
+    }
+  }
+}
+
+spec fn has_same_gaps(text: [u8], before: [Span], updated: [u8], after: [Span]) -> Bool {
+  before.size == after.size
+    and mentions.are_in_order(text, before)
+    and mentions.are_in_order(updated, after)
+    and every at in 0..=before.size { gap(text, before, at) == gap(updated, after, at) }
+}
+
+// The bytes between a span and the one before it. One more gap follows the last span.
+spec fn gap(text: [u8], spans: [Span], at: Int) -> [u8] {
+  require mentions.are_in_order(text, spans), 0 <= at <= spans.size
+
+  start = if at == 0 { 0 } else { spans[at - 1].end }
+  end = if at == spans.size { text.size } else { spans[at].start }
+  text[start..end]
+}
+
+spec fn is_first_misread_line(line: Int, text: Str, meant: [Span], found: [Span]) -> Bool {
+  any start in 0..=text.size {
+    line == mentions.line_at(text, start) and is_first_difference(start, meant, found)
+  }
+}
+
+// A span that's in only one of the lists begins at start, and none begins earlier.
+spec fn is_first_difference(start: Int, a: [Span], b: [Span]) -> Bool {
+  (any span in a + b { span.start == start and a.has(span) != b.has(span) })
+    and every span in a + b { span.start >= start or a.has(span) == b.has(span) }
 }

@@ -156,10 +156,14 @@ pub spec fn line_at(text: [u8], offset: Int) -> Int {
 
 pub spec fn end_of(spans: [Span]) -> Int { spans.last()?.end else 0 }
 
-// The spans are all inside the text, and each ends before the next begins.
 pub spec fn are_in_order(text: [u8], spans: [Span]) -> Bool {
+  are_apart(spans) and every span in spans { 0 <= span.start and span.end <= text.size }
+}
+
+// Each span ends before the next begins.
+pub spec fn are_apart(spans: [Span]) -> Bool {
   every j, later in spans {
-    0 <= later.start <= later.end <= text.size and every i in 0..j { spans[i].end <= later.start }
+    later.start <= later.end and every i in 0..j { spans[i].end <= later.start }
   }
 }
 
