@@ -1,7 +1,7 @@
 // This file is only here for its proofs. It states the harm that must never come to a manuscript,
 // and has the claims of stable and fresh proved for the sort keys that it passes them.
 
-import ./citekeys { RepeatedId, SharedKey, Work }
+import ./citekeys { Reading, RepeatedId, SharedKey, Work }
 
 // After two more editions, each with any list of works, a key that was cited in the first still
 // leads to the same work, and to no other.
@@ -156,4 +156,20 @@ pub fn publish_by_date(
   }
 
   citekeys.fresh(works, previous, work => dates.get(work.id) else fail Undated { id: work.id }).keys
+}
+
+// Returns what a copy editor reads before and after an update, whatever the two maps are. The same
+// works are cited, as often and in the same order.
+pub fn readings_around_update(
+  manuscript: Str,
+  old_keys: Map<Text, Text>,
+  new_keys: Map<Text, Text>,
+) -> (Reading, Reading) {
+  claim if succeeds {
+    (before, after) = result
+    after.citations.map(citation => citation.id) == before.citations.map(citation => citation.id)
+  }
+
+  updated = citekeys.update_manuscript(manuscript, old_keys, new_keys)
+  (citekeys.read_manuscript(manuscript, old_keys), citekeys.read_manuscript(updated, new_keys))
 }

@@ -42,7 +42,9 @@ fn revise(works: [Work], previous: Map<Text, Text>) -> Map<Text, Text> {
 fn main() {
   works = Env.args().map(id => Work { id: "{id}", author: "Lee", year: 2019 })
   draft = citekeys.fresh(works, Map(), work => (work.year, work.id))
-  Console.print("{revise(works, draft.keys)}")
+  revision = revise(works, draft.keys)
+  updated = citekeys.update_manuscript("Lee2019a", draft.keys, revision)
+  Console.print("{citekeys.read_manuscript(updated, revision).uncited}")
 }
 END
 stet prove --thorough
