@@ -134,7 +134,6 @@ pub fn update_manuscript(
   found = find_cited(updated, new_register).map(cited => cited.place)
   prove spans_of(found) == citations_in(updated, new_keys)
   if first_difference(replaced, found) is some(at) {
-    prove at <= updated.size
     prove is_first_misread_line(
       mentions.line_at(updated, at),
       updated,

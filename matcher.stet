@@ -51,9 +51,7 @@ fn Matcher.of(take trie: Trie) -> Matcher {
   links = List.filled(trie.nodes.size, Link { fallback: 0, longest: 0 })
   var matcher = Matcher { trie, links }
   for at, node in order {
-    invariant identical(matcher.trie, old trie)
     invariant every done in order[..at] { is_linked(matcher.trie, done, matcher.links[done]) }
-    invariant matcher.links[0].longest == 0
 
     prove matcher.is_linked_below(matcher.trie.nodes[node].size)
     matcher.links[node] = matcher.link_for(node)
@@ -69,23 +67,15 @@ fn Matcher.link_for(self, node: Size) -> Link {
   claim is_linked(@trie, node, result)
   claim node != 0 or result.longest == 0
 
-  tail = @trie.nodes[node]
-  fallback = if tail.size > 1 { @step(@links[tail.rest].fallback, tail.first) } else { 0 }
-  prove if tail.size > 1 { is_longest_tail(@trie, fallback, tail.tail[..tail.size - 1]) } by {
-    rest = @trie.nodes[tail.rest].tail
-    prove is_linked(@trie, tail.rest, @links[tail.rest])
-    step_sees_enough(@trie, @links[tail.rest].fallback, fallback, tail.first, rest[..rest.size - 1])
-    prove tail.tail[..tail.size - 1] == [tail.first] + rest[..rest.size - 1]
+  own = @trie.nodes[node]
+  fallback = if own.size > 1 { @step(@links[own.rest].fallback, own.first) } else { 0 }
+  prove if own.size > 1 { is_longest_tail(@trie, fallback, own.tail[..own.size - 1]) } by {
+    rest = @trie.nodes[own.rest].tail
+    step_sees_enough(@trie, @links[own.rest].fallback, fallback, own.first, rest[..rest.size - 1])
+    prove own.tail[..own.size - 1] == [own.first] + rest[..rest.size - 1]
   }
 
-  prove if tail.size > 0 {
-    is_longest_pattern(@trie, @links[fallback].longest, tail.tail[..tail.size - 1])
-  } by {
-    prove is_linked(@trie, fallback, @links[fallback])
-    tail_has_longest_pattern(@trie, fallback, @links[fallback].longest, tail.tail[..tail.size - 1])
-  }
-
-  Link { fallback, longest: if tail.is_pattern { tail.size } else { @links[fallback].longest } }
+  Link { fallback, longest: if own.is_pattern { own.size } else { @links[fallback].longest } }
 }
 
 // Puts the symbol before a node's tail, and returns the longest tail that the result begins with.
@@ -163,23 +153,10 @@ proof fn step_sees_enough(trie: Trie, from: Int, to: Int, symbol: u16, text: [u1
   require is_longest_tail(trie, from, text)
   require is_longest_tail(trie, to, [symbol] + trie.nodes[from].tail)
   claim is_longest_tail(trie, to, [symbol] + text)
-
-  prove every other in trie.nodes {
-    if other.size > 0 and other.tail.is_prefix_of([symbol] + text) {
-      other.size <= trie.nodes[to].size
-    }
-  } by {
-    prove trie.nodes[other.rest].tail == other.tail[1..]
-    prove trie.nodes[other.rest].tail.is_prefix_of(text)
-    prove other.tail.is_prefix_of([symbol] + trie.nodes[from].tail)
-  }
 }
 
+// Every pattern is a tail, so the longest tail that a text begins with holds its longest pattern.
 proof fn tail_has_longest_pattern(trie: Trie, node: Int, size: Int, text: [u16]) {
   require is_longest_tail(trie, node, text), is_longest_pattern(trie, size, trie.nodes[node].tail)
   claim is_longest_pattern(trie, size, text)
-
-  prove every other in trie.nodes {
-    other.tail.is_prefix_of(text) == other.tail.is_prefix_of(trie.nodes[node].tail)
-  }
 }

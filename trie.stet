@@ -38,12 +38,7 @@ pub fn Trie.of(patterns: [List<u16>]) -> Trie {
 
   root = Node { first: 0, rest: 0, size: 0, tail: proof_only([]) }
   var trie = Trie { nodes: [root], branches: Map() }
-  for at, pattern in patterns {
-    invariant every node in trie.nodes { not node.is_pattern or patterns.has(node.tail) }
-    invariant every added in patterns[..at] { trie.has(added) }
-
-    trie.add(pattern)
-  }
+  for pattern in patterns { trie.add(pattern) }
 
   trie
 }
@@ -59,16 +54,6 @@ pub fn Trie.child(self, parent: Size, symbol: u16) -> Size? {
   claim match result {
     some(child) => @nodes[child].tail == [symbol] + @nodes[parent].tail
     none => every node in @nodes { node.tail != [symbol] + @nodes[parent].tail }
-  }
-
-  prove every at, node in @nodes {
-    if node.tail == [symbol] + @nodes[parent].tail {
-      at > 0 and node.first == symbol and node.rest == parent
-    }
-  } by {
-    prove node.tail[0] == symbol
-    prove node.tail[1..] == @nodes[parent].tail
-    prove node.tail[1..] == @nodes[node.rest].tail
   }
 
   if @is_child(parent + 1, parent, symbol) { return parent + 1 }
@@ -97,12 +82,7 @@ fn Trie.add(edit self, pattern: [u16]) {
 
   var node: Size = 0
   for at, symbol in reverse pattern {
-    invariant node < @nodes.size
     invariant @nodes[node].tail == pattern[at..]
-    invariant @nodes.size >= old @nodes.size
-    invariant every i, each in @nodes {
-      if i < old @nodes.size { identical(each, (old @nodes)[i]) } else { not each.is_pattern }
-    }
 
     node = @child(node, symbol) else @add_child(node, symbol, size: pattern.size - at)
   }

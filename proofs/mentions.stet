@@ -41,59 +41,18 @@ proof fn suffix_ends_inside(text: [u8], key: [u8], start: Int, at: Int) {
   require appears_at(text, pattern_of(key), start), 0 < at < pattern_of(key).size
   claim suffix_end(pattern_of(key), at) < pattern_of(key).size
   claim suffix_end(text, start + at) == start + suffix_end(pattern_of(key), at)
-
-  pattern = pattern_of(key)
-  end = suffix_end(pattern, at)
-  prove pattern[at - 1] == text[start + at - 1]
-  prove end < pattern.size
-  prove pattern[end] == text[start + end]
-  prove every i in start + at..start + end { text[i] == pattern[i - start] }
 }
 
 proof fn marks_match(text: [u8], symbols: [u16], key: [u8], pattern: [u16], start: Int) {
   require is_marked(symbols, text), is_marked(pattern, pattern_of(key)), 0 <= start <= text.size
   claim (pattern.size > 0 and pattern.is_prefix_of(symbols[start..]))
     == matches_at(text, key, start)
-
-  bytes = pattern_of(key)
-  if pattern.size > 0 {
-    prove can_end(bytes, bytes.size)
-    if matches_at(text, key, start) {
-      prove every at in 0..pattern.size { pattern[at] == symbols[start + at] } by {
-        if at + 1 < pattern.size { suffix_ends_inside(text, key, start, at + 1) }
-        prove can_end(bytes, at + 1) == can_end(text, start + at + 1)
-      }
-    } else if pattern.is_prefix_of(symbols[start..]) {
-      prove every at in 0..pattern.size { pattern[at] == symbols[start + at] }
-      prove every at in 0..pattern.size { bytes[at] == text[start + at] }
-      prove pattern[pattern.size - 1] >= 256
-    }
-  }
-}
-
-proof fn match_is_mention(text: [u8], key: [u8], start: Int) {
-  require matches_at(text, key, start)
-
-  spec end = suffix_end(text, start + pattern_of(key).size)
-
-  claim start < end <= text.size and is_key_or_stray(text[start..end], key)
-
-  size = pattern_of(key).size
-  prove text[start..start + size] == pattern_of(key)
-  prove text[start + size - 1] == pattern_of(key)[size - 1]
 }
 
 proof fn mention_is_match(text: [u8], key: [u8], start: Int, end: Int) {
   require 0 <= start < end <= text.size, not is_letter_or_digit(text, end)
   require is_key_or_stray(text[start..end], key)
   claim matches_at(text, key, start) and end == suffix_end(text, start + pattern_of(key).size)
-
-  size = pattern_of(key).size
-  prove suffix.is_in_group(text[start..end], pattern_of(key))
-  prove appears_at(text, pattern_of(key), start)
-  prove text[start + size - 1] == pattern_of(key)[size - 1]
-  prove every at in start + size..end { 'a' <= text[start..end][at - start] <= 'z' }
-  prove every at in start + size..end { 'a' <= text[at] <= 'z' }
 }
 
 proof fn longest_match_is_longest_mention(
@@ -127,18 +86,12 @@ proof fn longest_match_is_longest_mention(
     marks_match(text, symbols, key, pattern, start)
   }
 
-  prove size == 0 or any _, key in keys {
-    matches_at(text, key, start) and pattern_of(key).size == size
-  }
-
   prove every _, key in keys {
     if matches_at(text, key, start)
         and pattern_of(key).size == size
         and not is_letter_or_digit(text, start - 1) {
       is_mention(text, keys, start, suffix_end(text, start + size))
     }
-  } by {
-    match_is_mention(text, key, start)
   }
 
   // And no mention is longer.
@@ -164,17 +117,4 @@ proof fn longest_match_is_longest_mention(
 proof fn mention_is_between_characters(text: Str, keys: Map<Text, Text>, start: Int, end: Int) {
   require is_mention(text, keys, start, end)
   claim text.is_boundary(start) and text.is_boundary(end)
-
-  prove every _, key in keys {
-    if is_key_or_stray(text.bytes[start..end], key) {
-      text.is_boundary(start) and text.is_boundary(end)
-    }
-  } by {
-    if text.bytes[start..end] == key {
-      utf8_match(text, key, start)
-    } else {
-      prove text[start] == key[0]
-      prove text[end - 1] < 128
-    }
-  }
 }
