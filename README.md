@@ -70,8 +70,11 @@ The package knows nothing of markup, which has two limits:
 - In a fresh assignment, a work has no suffix exactly when it's alone in its group. For a new work in stable mode, the bare key also has to be free, and works that are only in the previous map count as company.
 - Different suffix numbers have different letters, and a larger number's are longer, or as long and later in the alphabet. Every run of letters is some number's.
 - The changes list each old key that changed or was dropped, once, and nothing else. Looking up an old citation in them leads to the same work's new key, or to none if it was dropped.
-- A call is refused exactly when an id is repeated or a previous key is shared. The refusal names such an id, or such a key and two works that hold it.
-- Otherwise a call fails exactly when the sort key fails for a listed work, or in stable mode for a new one. If the sort key looks up a month and title in a map, the failure names a work that's missing.
+- An assignment is refused exactly when an id is repeated or a previous key is shared. The refusal names such an id, or such a key and two works that hold it.
+- Otherwise an assignment fails exactly when the sort key fails for a listed work, or in stable mode for a new one. If the sort key looks up a month and title in a map, the failure names a work that's missing.
+- Reading gives exactly the citations and strays that the rules above define, in order and with the right ids and lines, and exactly the uncited works in the map's order. It's refused exactly when two works share a key.
+- An updated manuscript cites the same works as before, in the same order and places. Nothing else becomes a citation, and no byte outside a citation changes. That the result has just those citations is checked on every call, by reading it again.
+- An update is refused only for the first of the three reasons that applies, and the refusal holds what the table above says.
 - The package's own code has no index or sum that can panic, and its loops end. Your sort key may still panic, or not return.
 
 ### Where the proofs stop
@@ -88,7 +91,10 @@ For another type, put a claim on your own function that calls the package, and `
 - That other sort keys' failures reach the caller unchanged, and that bad input is refused before the sort key is asked.
 - The order of the letters for a `Bool`, a `u64`, a `Duration`, a list of floats and a record.
 - The order of the changes, which is that of the previous map.
-- Speed, with 200,000 works in one group.
+- Speed, with 200,000 works in one group, and with manuscripts of 10 MB and 200,000 keys, some of them very long.
+- The wording of the refusals' messages.
 - That the example above prints what its comments say, and that `stet add` warns of no guard or loop.
 
 The tests also compare both modes with a slow model, on generated histories of up to 40 works. Those have additions, corrections, withdrawals, handwritten keys and lookups that fail. The model is also tried on every set of gaps among b, y, z, aa, ab and ac, and on every pair from a list of handwritten keys.
+
+Reading and updating are compared with a slow model too, on generated maps and manuscripts, on every pair of short keys, and on every short manuscript, all made from seven pieces of text.
