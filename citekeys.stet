@@ -17,11 +17,30 @@ import ./suffix
 // next.
 pub data Work { id: Text, author: Text, year: Int }
 
-// The work's key without any suffix. Works that have the same bare key make up a group.
+// What a key leaves out of a name. No byte of a character outside ASCII is in this set.
+const left_out = ascii_set_where(byte => not byte.is_letter() and not byte.is_digit())
+
+// The work's key without any suffix, such as vanderBerg2020 for "van der Berg" in 2020. Works that
+// have the same bare key make up a group.
 pub fn Work.bare_key(self) -> Text {
   claim result == group_of(self) and suffix.ends_in_digit(result)
 
-  "{@author}{@year}"
+  var key = "", rest = @author[..]
+  key.reserve(rest.size + 4)  // Most years have four digits.
+  while rest.bytes.find_in(left_out) is some(at) {
+    invariant key.bytes + name_in_key(rest) == name_in_key(@author)
+
+    prove name_in_key(rest[..at]) == rest.bytes[..at]
+    prove rest.bytes == rest.bytes[..at] + [rest[at]] + rest.bytes[at + 1..]
+    prove name_in_key(rest) == rest.bytes[..at] + name_in_key(rest.bytes[at + 1..])
+    key.add(rest[..at])
+    rest = rest[at + 1..]
+  }
+
+  prove name_in_key(rest) == rest.bytes
+  key.add(rest)
+  key.add_int(@year)
+  key
 }
 
 pub data RepeatedId { id: Text }
@@ -222,7 +241,12 @@ pub spec fn is_repeated(works: [Work], id: Text) -> Bool {
 }
 
 // A group is named by its author and year, as they're written in a key.
-pub spec fn group_of(work: Work) -> [u8] { work.author.bytes + signed_decimal(work.year) }
+pub spec fn group_of(work: Work) -> [u8] { name_in_key(work.author) + signed_decimal(work.year) }
+
+// A name's ASCII letters, its digits and the bytes of its characters outside ASCII, in their order.
+pub spec fn name_in_key(name: [u8]) -> [u8] {
+  name.filter(byte => byte.is_letter() or byte.is_digit() or byte >= 128)
+}
 
 // The work's key is its author, its year and a suffix, and no earlier letters are free.
 pub spec fn has_next_key(keys: Map<Text, Text>, work: Work) -> Bool {

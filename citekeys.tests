@@ -47,7 +47,7 @@ test "any author and year make a key" {
     Work { id: "3", author: "", year: 0 },
   ]
 
-  expect first_keys(works, by_id) == key_map([("1", "Plato-380"), ("2", "de Brún2019"), ("3", "0")])
+  expect first_keys(works, by_id) == key_map([("1", "Plato-380"), ("2", "deBrún2019"), ("3", "0")])
 }
 
 expect first_keys([], by_id).is_empty()

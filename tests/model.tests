@@ -2,13 +2,14 @@
 import citekeys { Assignment, Change, SharedKey, Work }
 
 // There are few ids, authors and years, so that works often meet in a group. "Lee" in 219 and
-// "Lee2" in 19 read the same.
+// "Lee2" in 19 read the same, and so does "Lee, 2." in a key that an assignment makes.
 type Id = Int where 0 <= it < 8
 type Month = Int where 1 <= it <= 3
 
 table Author | surname: Str {
   lee        | "Lee"
   lee2       | "Lee2"
+  punctuated | "Lee, 2."
 }
 
 table Year | number: Int {
@@ -68,8 +69,15 @@ fn name_of(id: Int) -> Text { "work {id}" }
 
 fn Entry.name(self) -> Text { name_of(@id) }
 
-fn Entry.label(self) -> Text { "{@details.author.surname}{@details.year.number}" }
+fn spelled(name: Str) -> Text {
+  Text.from_chars(
+    name.char_list().filter(char => char is 'A'..='Z' | 'a'..='z' | '0'..='9' or Int(char) > 127)
+  )
+}
 
+fn Entry.label(self) -> Text { "{spelled(@details.author.surname)}{@details.year.number}" }
+
+// A handwritten key has the name as it is, as the keys from earlier versions of the package do.
 fn Key.text(self) -> Text { "{@author.surname}{@year.number}{@ending.text}" }
 
 // Counts on like an odometer, with none of the package's arithmetic: a, b, … z, aa, ab, …
@@ -258,4 +266,8 @@ test "new works beside any two handwritten keys get what the model gives them" {
 
   steps.push(each(Step.enter(2, lee_19), Step.enter_series(28, lee_19)))
   check_history(steps + [:assign_stable, :assign_fresh])
+}
+
+test "any name is spelled as the model spells it" (author: Text, year: Int) {
+  expect Work { id: "x", author, year }.bare_key() == "{spelled(author)}{year}"
 }
