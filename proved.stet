@@ -48,6 +48,33 @@ fn replaced_citation<K: Ordered, E>(
   (change.new_key, assignment.keys)
 }
 
+// Returns the keys of a revision and of a fresh assignment, whatever the authors are called. No key
+// that either of them makes could be cut short or taken for two in a citation.
+pub fn keys_to_cite(
+  works: [Work],
+  previous: Map<Text, Text>,
+  month: readonly fn(Work) -> Int,
+) -> (Map<Text, Text>, Map<Text, Text>) {
+  claim succeeds == citekeys.is_valid_input(works, previous)
+  claim if succeeds {
+    (revised, published) = result
+    every work in works {
+      is_one_word(published[work.id], work.year)
+        and (previous.has(work.id) or is_one_word(revised[work.id], work.year))
+    }
+  }
+
+  (citekeys.stable(works, previous, month).keys, citekeys.fresh(works, previous, month).keys)
+}
+
+// The key has no ASCII space, punctuation or control character, apart from the minus sign of a
+// year.
+spec fn is_one_word(key: [u8], year: Int) -> Bool {
+  every byte in key {
+    byte is 'A'..='Z' | 'a'..='z' | '0'..='9' | 128..=255 or (byte == '-' and year < 0)
+  }
+}
+
 // A sort key's own failure.
 pub data Undated { id: Text }
 
