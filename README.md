@@ -34,13 +34,28 @@ fn main() {
 | `read_manuscript(manuscript, keys)` | Returns the `citations` (id, key and line) and the `strays` (spelling and line) in order, and the `uncited` ids in the map's order. |
 | `update_manuscript(manuscript, old_keys, new_keys)` | Returns the manuscript with each citation replaced by its work's new key. Every other byte stays. |
 | `suffix_letters(number)` | Returns "" for 0, "a" for 1 and "aa" for 27. A number below 0 or above 2^56 panics. |
-| `work.bare_key()` | Returns the key without a suffix. Works with the same one make up a *group*. |
+| `work.bare_key()` | Returns the key without a suffix, spelled as below. Works with the same one make up a *group*. |
 
 - A work's `id` is your own name for it, and has to stay the same from one assignment to the next.
 - Spell each author one way. Names that differ in case, or in how an accent is encoded, are different authors, so their keys can look the same.
 - Both modes return `keys`, a map from id to key, and `changes`. Save `keys`, and pass it as `previous` next time. The first time, pass `Map()`. A change whose `new_key` is none is for a work that you dropped.
 - `sort_key` returns anything that `<` compares, such as a number, a text or a tuple. Works that tie stay in the order that you listed them in, and a sort key with a NaN in it goes last. If it fails, so does the call, with the same failure.
 - An assignment fails with `RepeatedId` if two works have the same id, and with `SharedKey` if two works in `previous` have the same key.
+
+## How a name is spelled in a key
+A key has the name's ASCII letters, its digits and its characters outside ASCII, in their order. Spaces, tabs, line breaks, other control characters and punctuation in ASCII are left out, hyphens and underscores too, and nothing takes their place. The year follows, with its minus sign if it has one. Your sort key still sees the author as you wrote it.
+
+| Author | Year | Key |
+|-|-|-|
+| van der Berg | 2020 | `vanderBerg2020` |
+| Lee, J. | 2019 | `LeeJ2019` |
+| de Brún | 2019 | `deBrún2019` |
+| Pseudo-Plato | -380 | `PseudoPlato-380` |
+| ? | 1999 | `1999` |
+
+- Every character outside ASCII stays byte for byte, even a curly apostrophe or a no-break space. So O’Hara gets `O’Hara2018`, where O'Hara gets `OHara2018`. If your markup can't cite such a key, replace those characters in the name first.
+- Names that are spelled the same in a key share their letters. O'Neil and ONeil in 2018 get `ONeil2018a` and `ONeil2018b`.
+- `stable` keeps a key from an earlier version of the package, such as `van der Berg2020a`, as it is. New works get the new spelling, whose letters start again, so `vanderBerg2020a` can be another work's key. To respell the old keys, call `fresh` and then `update_manuscript`, as in step 4 below.
 
 ## From a draft to a published manuscript
 1. **Draft.** Assign keys with `fresh`, and save the map with the manuscript.
@@ -65,7 +80,8 @@ The package knows nothing of markup, which has two limits:
 ## What's proved
 - Every listed work gets a key, and no two works share one.
 - In stable mode, every work in the previous map keeps exactly its old key, and the list of changes is empty.
-- A new key is the author, the year and a suffix, and no earlier letters are left free.
+- A new key is the author's part, the year and a suffix, and no earlier letters are left free after that author's part and year. `bare_key` gives the same without the suffix.
+- The author's part has exactly the name's ASCII letters, its digits and its characters outside ASCII, in their order. A new key has no ASCII space, control character or punctuation, apart from a minus sign if its year is negative.
 - Within a group, the letters follow the sort key, ties follow the list, and NaNs go last. That's among all works in a fresh assignment, and among the new ones in stable mode.
 - In a fresh assignment, a work has no suffix exactly when it's alone in its group. For a new work in stable mode, the bare key also has to be free, and works that are only in the previous map count as company.
 - Different suffix numbers have different letters, and a larger number's are longer, or as long and later in the alphabet. Every run of letters is some number's.
@@ -91,10 +107,10 @@ For another type, put a claim on your own function that calls the package, and `
 - That other sort keys' failures reach the caller unchanged, and that bad input is refused before the sort key is asked.
 - The order of the letters for a `Bool`, a `u64`, a `Duration`, a list of floats and a record.
 - The order of the changes, which is that of the previous map.
-- Speed, with 200,000 works in one group, and with manuscripts of 10 MB and 200,000 keys, some of them very long.
+- Speed, with 200,000 works in one group, with a name of 10 MB, and with manuscripts of 10 MB and 200,000 keys, some of them very long.
 - The wording of the refusals' messages.
 - That the example above prints what its comments say, and that `stet add` warns of no guard or loop.
 
-The tests also compare both modes with a slow model, on generated histories of up to 40 works. Those have additions, corrections, withdrawals, handwritten keys and lookups that fail. The model is also tried on every set of gaps among b, y, z, aa, ab and ac, and on every pair from a list of handwritten keys.
+The tests also compare both modes with a slow model, on generated histories of up to 40 works. Those have names with punctuation, additions, corrections, withdrawals, handwritten keys and lookups that fail. The model is also tried on every set of gaps among b, y, z, aa, ab and ac, and on every pair from a list of handwritten keys.
 
 Reading and updating are compared with a slow model too, on generated maps and manuscripts, on every pair of short keys, and on every short manuscript, all made from seven pieces of text.
