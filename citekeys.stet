@@ -31,13 +31,10 @@ pub fn Work.bare_key(self) -> Text {
     invariant key.bytes + name_in_key(rest) == name_in_key(@author)
 
     prove name_in_key(rest[..at]) == rest.bytes[..at]
-    prove rest.bytes == rest.bytes[..at] + [rest[at]] + rest.bytes[at + 1..]
-    prove name_in_key(rest) == rest.bytes[..at] + name_in_key(rest.bytes[at + 1..])
     key.add(rest[..at])
     rest = rest[at + 1..]
   }
 
-  prove name_in_key(rest) == rest.bytes
   key.add(rest)
   key.add_int(@year)
   key
