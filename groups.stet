@@ -11,7 +11,8 @@ fn lone_ids(works: [Work], ids: Set<Text>, previous: Map<Text, Text>) -> Set<Tex
     every work in works { result.has(work.id) == is_alone(work, works, previous) }
   }
 
-  sizes = group_sizes(works)
+  bare_keys = works.map(work => work.bare_key())
+  sizes = group_sizes(bare_keys)
   unlisted = unlisted_groups(ids, previous)
   var lone = Set<Text>()
   for at, work in works {
@@ -21,7 +22,7 @@ fn lone_ids(works: [Work], ids: Set<Text>, previous: Map<Text, Text>) -> Set<Tex
       }
     }
 
-    bare_key = work.bare_key()
+    bare_key = bare_keys[at]
     prove if has_right_ids {
       (sizes.get(bare_key) == 1) == is_only_one_listed(work, works)
     }
@@ -33,13 +34,13 @@ fn lone_ids(works: [Work], ids: Set<Text>, previous: Map<Text, Text>) -> Set<Tex
 }
 
 // Counts the works that have each bare key.
-fn group_sizes(works: [Work]) -> Map<Text, Int> {
+fn group_sizes(bare_keys: [Text]) -> Map<Text, Int> {
   claim every bare_key: Text {
-    (result.get(bare_key) else 0) == works.count(work => group_of(work) == bare_key)
+    (result.get(bare_key) else 0) == bare_keys.count(other => other == bare_key)
   }
 
   var sizes = Map<Text, Int>()
-  for work in works { sizes.increment(work.bare_key()) }
+  for bare_key in bare_keys { sizes.increment(bare_key) }
 
   sizes
 }
