@@ -63,7 +63,7 @@ A key has the name's ASCII letters, its digits and its characters outside ASCII,
 3. **Check.** Call `read_manuscript`. Mend the strays, and decide whether to keep the works that are never cited.
 4. **Publish.** Call `fresh` for the final keys, and then `update_manuscript` with the map that the text was written with and the new one. They can be any number of assignments apart, or written by hand. Save the new text and the new map together, since updating a text twice would move its citations to other works.
 
-A manuscript is any text, whatever its markup. A *citation* is one of the map's keys, byte for byte, with no ASCII letter or digit right before or after it. A *stray* stands whole in the same way, and is a key that ends in a digit and any letters a to z, but with other letters or none, so that it's no key of the map. Beside Lee2019a and Lee2019b, both Lee2019 and Lee2019d are strays. Reading goes from the start and takes the longest of either, so if "van Lee2019" is a key, it doesn't also cite Lee2019. Lines count from 1, and each line feed ends one.
+A manuscript is any text, whatever its markup. A *citation* is one of the map's keys, byte for byte, with no ASCII letter or digit right before or after it. A *stray* stands whole in the same way, but has the wrong suffix. It comes from a key that ends in a digit and any letters a to z, by changing, adding or dropping those letters, and it isn't itself a key of the map. Beside Lee2019a and Lee2019b, both Lee2019 and Lee2019d are strays. Reading goes from the start and takes the longest of either, so if "van Lee2019" is a key, it doesn't also cite Lee2019. Lines count from 1, and each line feed ends one.
 
 An update returns no text if one of these applies, and fails with the first that does. Each has a readable message.
 
@@ -73,41 +73,50 @@ An update returns no text if one of these applies, and fails with the first that
 | `MissingKeys` | A cited work has no key in the new map. Dropping a work that's never cited is fine. | Every such citation, in order |
 | `Misread` | By the new map, the result wouldn't have exactly the replaced citations, as when a stray would become some work's key. | The first `line` of that result on which a citation would be gained, lost or changed |
 
-The package knows nothing of markup, which has two limits:
+The package knows nothing of markup, and gives no warning in these cases:
+- A key that's only a year makes that number a citation everywhere. If `1999` becomes `1999a`, so does the year in `In 1999` and the price in `$1999.50`. Give such a work a name, such as Anon, before you first assign its key.
 - A key inside a file name or an address counts as a citation, so `figures/Lee2019a.png` is updated too.
 - In shorthand such as `Lee2019a,b` only the whole key counts. The `b` is neither read nor updated, so write both keys out first.
+- A key right after an escape that ends in a letter or digit, as in `\nLee2019a` or `%20Lee2019a`, is neither read nor updated, so decode the text first.
+- The end of a name can be another work's key. `Smith-Jones2021`, typed for `SmithJones2021`, cites `Jones2021` if that's a key.
 
 ## What's proved
-- Every listed work gets a key, and no two works share one.
+The rules for `stable` and `fresh` are proved for the usual types of sort key, which are listed below.
+
+- Every listed work gets a key, and no two works share one. Keys are compared byte for byte.
 - In stable mode, every work in the previous map keeps exactly its old key, and the list of changes is empty.
-- A new key is the author's part, the year and a suffix, and no earlier letters are left free after that author's part and year. `bare_key` gives the same without the suffix.
+- A new key is the author's part, the year and a suffix, and no free letters are skipped. `bare_key` gives the same without the suffix.
 - The author's part has exactly the name's ASCII letters, its digits and its characters outside ASCII, in their order. A new key has no ASCII space, control character or punctuation, apart from a minus sign if its year is negative.
 - Within a group, the letters follow the sort key, ties follow the list, and NaNs go last. That's among all works in a fresh assignment, and among the new ones in stable mode.
-- In a fresh assignment, a work has no suffix exactly when it's alone in its group. For a new work in stable mode, the bare key also has to be free, and works that are only in the previous map count as company.
-- Different suffix numbers have different letters, and a larger number's are longer, or as long and later in the alphabet. Every run of letters is some number's.
-- The changes list each old key that changed or was dropped, once, and nothing else. Looking up an old citation in them leads to the same work's new key, or to none if it was dropped.
+- In a fresh assignment, a work has no suffix exactly when it's alone in its group.
+- In stable mode, a new work has no suffix exactly when it's alone in its group and its bare key is free. A work that's in the previous map, but no longer listed, still counts in the group that its key names.
+- Different suffix numbers have different letters. They run from a to z, then aa, ab and so on, with none left out.
+- The changes list each old key that changed or was dropped, once, and nothing else. Each gives the same work's new key, or none if it was dropped.
 - An assignment is refused exactly when an id is repeated or a previous key is shared. The refusal names such an id, or such a key and two works that hold it.
-- Otherwise an assignment fails exactly when the sort key fails for a listed work, or in stable mode for a new one. If the sort key looks up a month and title in a map, the failure names a work that's missing.
+- Otherwise an assignment fails exactly when the sort key fails for a listed work. In stable mode, only new works count.
 - Reading gives exactly the citations and strays that the rules above define, in order and with the right ids and lines, and exactly the uncited works in the map's order. It's refused exactly when two works share a key.
 - An updated manuscript cites the same works as before, in the same order and places. Nothing else becomes a citation, and no byte outside a citation changes. That the result has just those citations is checked on every call, by reading it again.
 - An update is refused only for the first of the three reasons that applies, and the refusal holds what the table above says.
 - The package's own code has no index or sum that can panic, and its loops end. Your sort key may still panic, or not return.
 
 ### Where the proofs stop
+In these rules, a citation is whatever matches a key as defined above, which may not be what the writer meant. So an update can still change a plain year or a file name, or miss a citation in shorthand or after an escape.
+
 Stet proves `stable` and `fresh` separately for each type of sort key. They're proved for any sort key that has no effects, gives the same answer each time for a work, and returns one of these:
 
 - `Int`, `Text`, `Str` or `F64`
 - `(Int, Text)`, `(Int, Str)`, `(Int, Int)`, `(Int, F64)` or `(Int, Int, Text)`
 
-The sort key may fail, and one type of failure stands in for yours. For a sort key that returns random numbers, test/importer.sh proves that every work still gets a key of its own, and that old keys are kept.
+The sort key may fail, though the proofs use a sample type of failure in place of yours. For a sort key that returns random numbers, test/importer.sh proves that every work still gets a key of its own, and that old keys are kept.
 
 For another type, put a claim on your own function that calls the package, and `stet prove` tries to prove that claim for your sort key. test/importer.sh has an example. The proofs assume that Stet's standard library, which does the sorting, keeps its own claims.
 
 ## What's only tested
-- That other sort keys' failures reach the caller unchanged, and that bad input is refused before the sort key is asked.
+- That a sort key's failure reaches the caller unchanged. For one sort key, which looks up a month and title in a map, it's proved that the failure names a work that's missing.
+- That bad input is refused before the sort key is asked.
 - The order of the letters for a `Bool`, a `u64`, a `Duration`, a list of floats and a record.
 - The order of the changes, which is that of the previous map.
-- Speed, with 200,000 works in one group, with a name of 10 MB, and with manuscripts of 10 MB and 200,000 keys, some of them very long.
+- Speed, with 200,000 works in one group, with a name of 10 MB, and with manuscripts of 10 MB and 200,000 keys. Those keys are under 40 bytes, apart from a single very long one. Reading and updating slow down as the keys grow: with 200,000 keys of 270 bytes, an update took 30 s and 3 GB.
 - The wording of the refusals' messages.
 - That the example above prints what its comments say, and that `stet add` warns of no guard or loop.
 
