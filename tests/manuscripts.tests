@@ -176,3 +176,13 @@ test "each refusal has a readable message" {
   expect "{Misread { line: 2 }}"
     == "with the new keys, a citation would be gained, lost or changed on line 2"
 }
+
+const priced = "In 1999 it cost $1999.50\n[@1999; @Lee2019]"
+
+fn nameless_keys() -> Map<Text, Text> { key_map([("x", "1999"), ("y", "Lee2019")]) }
+
+test "an update doesn't rewrite a year or a price" {
+  lettered = key_map([("x", "1999a"), ("y", "Lee2019a")])
+  updated = update_manuscript(priced, nameless_keys(), lettered) catch _ { return }
+  panic("the update should have been refused, and gave {updated}")
+}
