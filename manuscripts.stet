@@ -94,6 +94,13 @@ pub fn update_manuscript(
     is_replaced(manuscript, old_keys, before, result, new_keys, citations_in(result, new_keys))
   }
 
+  // A number may be a year or a price, so it's never changed.
+  claim if are_valid and succeeds {
+    every cited in read_manuscript(manuscript, old_keys).citations {
+      if is_only_a_number(cited.key) { new_keys.get(cited.id) == cited.key }
+    }
+  }
+
   claim (fails SharedKey(_)) == not are_valid
   claim if fails SharedKey(problem) {
     register.is_shared(if register.are_unique(old_keys) { new_keys } else { old_keys }, problem)
@@ -300,6 +307,12 @@ spec fn lists_strays(strays: [Stray], text: Str, spans: [Span]) -> Bool {
 
 spec fn without_keys(citations: [Citation], keys: Map<Text, Text>) -> [Citation] {
   citations.filter(citation => not keys.has(citation.id))
+}
+
+// One or more digits, with or without one minus sign before them.
+pub spec fn is_only_a_number(key: [u8]) -> Bool {
+  suffix.ends_in_digit(key)
+    and every at, byte in key { '0' <= byte <= '9' or (at == 0 and byte == '-') }
 }
 
 spec fn spans_of(places: [Place]) -> [Span] { places.map(place => place.span()) }

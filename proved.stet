@@ -186,7 +186,7 @@ pub fn publish_by_date(
 }
 
 // Returns what a copy editor reads before and after an update, whatever the two maps are. The same
-// works are cited, as often and in the same order.
+// works are cited, as often and in the same order, and whatever was a plain number still reads so.
 pub fn readings_around_update(
   manuscript: Str,
   old_keys: Map<Text, Text>,
@@ -195,6 +195,13 @@ pub fn readings_around_update(
   claim if succeeds {
     (before, after) = result
     after.citations.map(citation => citation.id) == before.citations.map(citation => citation.id)
+  }
+
+  claim if succeeds {
+    (before, after) = result
+    every at, citation in before.citations {
+      if citekeys.is_only_a_number(citation.key) { after.citations[at].key == citation.key }
+    }
   }
 
   updated = citekeys.update_manuscript(manuscript, old_keys, new_keys)
