@@ -12,6 +12,7 @@
 6. The list of changes has every key that changed, and no others.
 7. An updated manuscript cites the same works as before, in the same order and places. Nothing else becomes a citation, and no byte outside a citation changes.
 8. The author's part of a key that an assignment makes has exactly the name's ASCII letters, its digits and its characters outside ASCII, in their order.
+9. An update never changes a citation whose old key is only a number.
 
 ## Other rules
 ### Assignments
@@ -33,6 +34,6 @@
 - A key that ends in a digit, and then any letters a to z or none, has a stem, which is the key without those letters. A stray is a stem and any such letters, standing whole as a citation does, that isn't a key of the map.
 - Reading goes from the start, takes the longest citation or stray that begins at each place, and goes on after it.
 - Lines count from 1, and only a line feed ends one, even inside a key. A citation or stray is on the line where it begins.
-- An update is refused for the first of these that applies: a shared key in the old map, a shared key in the new one, a cited work with no new key, and a result that wouldn't read as exactly the replaced citations.
+- An update is refused for the first of these that applies: a shared key in the old map, a shared key in the new one, a cited work with no new key, a citation that would change though its old key is only a number, and a result that wouldn't read as exactly the replaced citations.
 - An empty key is still a key. Two works that have it share a key, and a cited work whose new key is empty would lose its citation, which is the last of those refusals.
 - Reading or updating 10 MB with 200,000 keys takes a few seconds at most.

@@ -71,10 +71,13 @@ An update returns no text if one of these applies, and fails with the first that
 |-|-|-|
 | `SharedKey` | Two works share a key in the old map, or else in the new one. Reading refuses such a map too. | The key and two of its works |
 | `MissingKeys` | A cited work has no key in the new map. Dropping a work that's never cited is fine. | Every such citation, in order |
+| `NumericKeys` | A citation would change, and its old key is only a number: digits 0 to 9, with or without one minus sign before them. Such a key is fine if it stays the same, or is never cited. | Every such citation, in order |
 | `Misread` | By the new map, the result wouldn't have exactly the replaced citations, as when a stray would become some work's key. | The first `line` of that result on which a citation would be gained, lost or changed |
 
+An update can't change a key that's only a number, such as the `1999` of a work with no name, since the text can't show whether `In 1999` or `$1999.50` cites it. To get past `NumericKeys`, choose a key that's in neither the text nor the old map, such as `Anon1999`. Write it by hand over each listed number that really is a citation, give it to that work in the old map, and update again. To avoid all this, give such a work a name before you first assign its key.
+
 The package knows nothing of markup, and gives no warning in these cases:
-- A key that's only a year makes that number a citation everywhere. If `1999` becomes `1999a`, so does the year in `In 1999` and the price in `$1999.50`. Give such a work a name, such as Anon, before you first assign its key.
+- Reading counts a plain year or a price as a citation, if that number is a key.
 - A key inside a file name or an address counts as a citation, so `figures/Lee2019a.png` is updated too.
 - In shorthand such as `Lee2019a,b` only the whole key counts. The `b` is neither read nor updated, so write both keys out first.
 - A key right after an escape that ends in a letter or digit, as in `\nLee2019a` or `%20Lee2019a`, is neither read nor updated, so decode the text first.
@@ -96,11 +99,12 @@ The rules for `stable` and `fresh` are proved for the usual types of sort key, w
 - Otherwise an assignment fails exactly when the sort key fails for a listed work. In stable mode, only new works count.
 - Reading gives exactly the citations and strays that the rules above define, in order and with the right ids and lines, and exactly the uncited works in the map's order. It's refused exactly when two works share a key.
 - An updated manuscript cites the same works as before, in the same order and places. Nothing else becomes a citation, and no byte outside a citation changes. That the result has just those citations is checked on every call, by reading it again.
-- An update is refused only for the first of the three reasons that applies, and the refusal holds what the table above says.
+- An update never changes a citation whose old key is only a number.
+- An update is refused only for the first of the four reasons that applies, and the refusal holds what the table above says.
 - The package's own code has no index or sum that can panic, and its loops end. Your sort key may still panic, or not return.
 
 ### Where the proofs stop
-In these rules, a citation is whatever matches a key as defined above, which may not be what the writer meant. So an update can still change a plain year or a file name, or miss a citation in shorthand or after an escape.
+In these rules, a citation is whatever matches a key as defined above, which may not be what the writer meant. So an update can still change a file name, or miss a citation in shorthand or after an escape.
 
 Stet proves `stable` and `fresh` separately for each type of sort key. They're proved for any sort key that has no effects, gives the same answer each time for a work, and returns one of these:
 
@@ -122,4 +126,4 @@ For another type, put a claim on your own function that calls the package, and `
 
 The tests also compare both modes with a slow model, on generated histories of up to 40 works. Those have names with punctuation, additions, corrections, withdrawals, handwritten keys and lookups that fail. The model is also tried on every set of gaps among b, y, z, aa, ab and ac, and on every pair from a list of handwritten keys.
 
-Reading and updating are compared with a slow model too, on generated maps and manuscripts, on every pair of short keys, and on every short manuscript, all made from seven pieces of text.
+Reading and updating are compared with a slow model too, on generated maps and manuscripts, on every pair of short keys, and on every short manuscript, all made from eight pieces of text.

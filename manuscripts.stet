@@ -64,10 +64,21 @@ pub fn read_manuscript(manuscript: Str, keys: Map<Text, Text>) -> Reading fails 
 pub data MissingKeys { citations: List<Citation> }
 
 MissingKeys is Shown {
+  fn text(self) -> Text { "the new map has no key for {listing(@citations)}" }
+}
+
+// Every citation that an update would change, though its old key is only a number, in the
+// manuscript's order. The text can't show which of them are years or prices.
+pub data NumericKeys { citations: List<Citation> }
+
+NumericKeys is Shown {
   fn text(self) -> Text {
-    listed = @citations.map(cited => "{cited.id} (cited as {cited.key} on line {cited.line})")
-    "the new map has no key for {listed.join(", ")}"
+    "a key that's only a number may be a year or a price, so it can't be changed for {listing(@citations)}"
   }
+}
+
+fn listing(citations: [Citation]) -> Text {
+  citations.map(cited => "{cited.id} (cited as {cited.key} on line {cited.line})").join(", ")
 }
 
 // The first line of the updated manuscript on which a citation would be gained, lost or changed.
@@ -85,7 +96,7 @@ pub fn update_manuscript(
   manuscript: Str,
   old_keys: Map<Text, Text>,
   new_keys: Map<Text, Text>,
-) -> Text fails SharedKey | MissingKeys | Misread {
+) -> Text fails SharedKey | MissingKeys | NumericKeys | Misread {
   spec are_valid = register.are_unique(old_keys) and register.are_unique(new_keys)
   spec before = citations_in(manuscript, old_keys)
 
@@ -115,6 +126,15 @@ pub fn update_manuscript(
     }
   }
 
+  claim if are_valid and not (fails MissingKeys(_)) {
+    numbers = changed_numbers(read_manuscript(manuscript, old_keys).citations, new_keys)
+    if fails NumericKeys(problem) {
+      numbers.size > 0 and problem.citations == numbers
+    } else {
+      numbers.size == 0
+    }
+  }
+
   // The last refusal is only for a result that really would be misread, at that line first.
   claim if fails Misread(problem) {
     any updated: Text {
@@ -136,6 +156,7 @@ pub fn update_manuscript(
   prove all_cited.map(cited => cited.citation) == read_manuscript(manuscript, old_keys).citations
   (updated, replaced) = replace_citations(manuscript, all_cited, new_keys)
   prove is_replaced(manuscript, old_keys, before, updated, new_keys, spans_of(replaced))
+  refuse_changed_numbers(all_cited, new_keys)
 
   // No two works share a new key, so a citation in the same place is of the same work.
   found = find_cited(updated, new_register).map(cited => cited.place)
@@ -246,6 +267,33 @@ fn replace_citations(
   (updated, places)
 }
 
+fn refuse_changed_numbers(all_cited: [Cited], new_keys: Map<Text, Text>) fails NumericKeys {
+  spec numbers = changed_numbers(all_cited.map(cited => cited.citation), new_keys)
+
+  claim if fails NumericKeys(problem) {
+    numbers.size > 0 and problem.citations == numbers
+  } else {
+    numbers.size == 0
+  }
+
+  var citations = List<Citation>()
+  for at, cited in all_cited {
+    invariant citations == changed_numbers(all_cited[..at].map(each => each.citation), new_keys)
+
+    Citation { id, key, .. } = cited.citation
+    if is_number(key) and new_keys.get(id) != key { citations.push(cited.citation) }
+  }
+
+  if not citations.is_empty() { fail NumericKeys { citations } }
+}
+
+fn is_number(key: Str) -> Bool {
+  claim result == is_only_a_number(key)
+
+  digits = key.trim_prefix("-")
+  not digits.is_empty() and digits.bytes.all(byte => byte.is_digit())
+}
+
 // Returns the start of the first place that's in only one of two lists, which are both in order.
 fn first_difference(a: [Place], b: [Place]) -> Size? {
   proved require mentions.are_apart(spans_of(a)), mentions.are_apart(spans_of(b))
@@ -307,6 +355,12 @@ spec fn lists_strays(strays: [Stray], text: Str, spans: [Span]) -> Bool {
 
 spec fn without_keys(citations: [Citation], keys: Map<Text, Text>) -> [Citation] {
   citations.filter(citation => not keys.has(citation.id))
+}
+
+spec fn changed_numbers(citations: [Citation], keys: Map<Text, Text>) -> [Citation] {
+  citations.filter(
+    citation => is_only_a_number(citation.key) and keys.get(citation.id) != citation.key
+  )
 }
 
 // One or more digits, with or without one minus sign before them.

@@ -1,6 +1,6 @@
 // Compares reading and updating with a slow model, which follows the rules in NOTES.md word for
 // word.
-import citekeys { Citation, Misread, MissingKeys, Reading, SharedKey, Stray }
+import citekeys { Citation, Misread, MissingKeys, NumericKeys, Reading, SharedKey, Stray }
 
 data Span { start: Int, spelling: Text, id: Text? }
 
@@ -70,7 +70,17 @@ fn model_reading(text: Str, keys: Map<Text, Text>) -> Reading {
   Reading { citations, strays, uncited }
 }
 
-type Outcome = updated(Text) | shared_key(Text) | missing(List<Citation>) | misread(Int)
+fn is_number(key: Str) -> Bool {
+  digit_count = key.bytes.count(byte => byte is '0'..='9')
+  digit_count > 0 and key.size == digit_count + if key[0] == '-' { 1 } else { 0 }
+}
+
+type Outcome =
+  | updated(Text)
+  | shared_key(Text)
+  | missing(List<Citation>)
+  | numeric(List<Citation>)
+  | misread(Int)
 
 fn model_update(text: Str, old_keys: Map<Text, Text>, new_keys: Map<Text, Text>) -> Outcome {
   for held in [old_keys.values(), new_keys.values()] {
@@ -79,8 +89,12 @@ fn model_update(text: Str, old_keys: Map<Text, Text>, new_keys: Map<Text, Text>)
     }
   }
 
-  missing = model_reading(text, old_keys).citations.filter(cited => not new_keys.has(cited.id))
+  citations = model_reading(text, old_keys).citations
+  missing = citations.filter(cited => not new_keys.has(cited.id))
   if not missing.is_empty() { return :missing(missing) }
+
+  numeric = citations.filter(cited => is_number(cited.key) and new_keys[cited.id] != cited.key)
+  if not numeric.is_empty() { return :numeric(numeric) }
 
   var updated: Text = text, replaced = List<Span>()
   for span in spans(text, old_keys) {
@@ -102,6 +116,7 @@ fn real_update(text: Str, old_keys: Map<Text, Text>, new_keys: Map<Text, Text>) 
     return match problem {
       SharedKey(shared_key) => :shared_key(shared_key.key)
       MissingKeys(missing) => :missing(missing.citations)
+      NumericKeys(numeric) => :numeric(numeric.citations)
       Misread(misread) => :misread(misread.line)
     }
   }
@@ -116,6 +131,7 @@ table Piece | text: Str {
   letter    | "a"
   capital   | "L"
   space     | " "
+  minus     | "-"
   line_feed | "\n"
   accented  | "é"
 }
@@ -188,7 +204,9 @@ test "every pair of short keys agrees with the model" {
 }
 
 test "every short manuscript agrees with the model" {
-  old_keys: Map<Text, Text> = Map.of_pairs([("w", "1"), ("x", "L1a"), ("y", "a\n1"), ("z", "é")])
+  // Each citation of the first is refused as a number, so the second is there to be replaced.
+  w_key: Text = each("1", "1a")
+  old_keys: Map<Text, Text> = Map.of_pairs([("w", w_key), ("x", "L1a"), ("y", "a\n1"), ("z", "é")])
   new_keys: Map<Text, Text> = Map.of_pairs([("w", "L1"), ("x", "1a"), ("y", "a L1"), ("z", "é\n")])
   for text in all_texts(5) { check(text, old_keys, new_keys) }
 }

@@ -1,5 +1,6 @@
 import citekeys {
-  Citation, Misread, MissingKeys, Reading, SharedKey, Stray, read_manuscript, update_manuscript,
+  Citation, Misread, MissingKeys, NumericKeys, Reading, SharedKey, Stray, read_manuscript,
+  update_manuscript,
 }
 
 fn key_map(take pairs: List<(Text, Text)>) -> Map<Text, Text> { Map.of_pairs(pairs) }
@@ -173,6 +174,8 @@ test "each refusal has a readable message" {
 
   expect "{missing}"
     == "the new map has no key for bees (cited as Lee2019a on line 1), flies (cited as Ok2021a on line 3)"
+  expect "{NumericKeys { citations: [citation("x", "1999", 1), citation("y", "-380", 2)] }}"
+    == "a key that's only a number may be a year or a price, so it can't be changed for x (cited as 1999 on line 1), y (cited as -380 on line 2)"
   expect "{Misread { line: 2 }}"
     == "with the new keys, a citation would be gained, lost or changed on line 2"
 }
@@ -181,8 +184,66 @@ const priced = "In 1999 it cost $1999.50\n[@1999; @Lee2019]"
 
 fn nameless_keys() -> Map<Text, Text> { key_map([("x", "1999"), ("y", "Lee2019")]) }
 
-test "an update doesn't rewrite a year or a price" {
-  lettered = key_map([("x", "1999a"), ("y", "Lee2019a")])
-  updated = update_manuscript(priced, nameless_keys(), lettered) catch _ { return }
+fn refused_numbers(text: Str, before: Map<Text, Text>, after: Map<Text, Text>) -> List<Citation> {
+  updated = update_manuscript(text, before, after) catch NumericKeys(problem) {
+    return problem.citations
+  }
+
   panic("the update should have been refused, and gave {updated}")
+}
+
+test "an update doesn't rewrite a year or a price" {
+  after =
+    each(key_map([("x", "1999a"), ("y", "Lee2019a")]), key_map([("x", "Anon1999"), ("y", "1999")]))
+  expect refused_numbers(priced, nameless_keys(), after)
+    == [citation("x", "1999", 1), citation("x", "1999", 1), citation("x", "1999", 2)]
+}
+
+test "a number that stays the same, or is never cited, doesn't stop an update" {
+  expect update_manuscript(priced, nameless_keys(), key_map([("x", "1999"), ("y", "Lee2019a")]))
+    == "In 1999 it cost $1999.50\n[@1999; @Lee2019a]"
+  expect update_manuscript(
+    "[@Lee2019]",
+    nameless_keys(),
+    key_map([("x", "Anon1999"), ("y", "Lee2019a")]),
+  ) == "[@Lee2019a]"
+}
+
+test "a number is refused after a work with no new key, and before a misreading" {
+  _ = update_manuscript(
+    priced,
+    nameless_keys(),
+    key_map([("x", "1999a")]),
+  ) catch MissingKeys(problem) {
+    expect problem.citations == [citation("y", "Lee2019", 2)]
+    expect refused_numbers("1999 1999a", nameless_keys(), key_map([("x", "1999a")]))
+      == [citation("x", "1999", 1)]
+    return
+  }
+
+  panic("the update should have been refused")
+}
+
+test "a number may have one minus sign before it" {
+  key = each("-380", "0", "007", "-0", "123456789012345678901234567890")
+  expect refused_numbers("[@{key}]", key_map([("x", key)]), key_map([("x", "Anon-380")]))
+    == [citation("x", key, 1)]
+}
+
+test "a key with anything else in it isn't a number" {
+  key = each("-", "--380", "+380", "380-", "3-80", "3.80", " 380", "\u{2212}380", "３８０")
+  expect update_manuscript("[@{key}]", key_map([("x", key)]), key_map([("x", "Anon")])) == "[@Anon]"
+}
+
+test "a year with a letter is updated, and the plain year beside it isn't" {
+  before = key_map([("x", "1999a"), ("y", "1999b")])
+  after = key_map([("x", "1999b"), ("y", "1999a")])
+  expect update_manuscript("In 1999 [@1999a]", before, after) == "In 1999 [@1999b]"
+}
+
+test "a writer gets past the refusal by renaming the real citations by hand, as README.md says" {
+  renamed = key_map([("x", "Anon1999"), ("y", "Lee2019")])
+  after = key_map([("x", "1999a"), ("y", "Lee2019a")])
+  expect update_manuscript(priced.replace("@1999", "@Anon1999"), renamed, after)
+    == "In 1999 it cost $1999.50\n[@1999a; @Lee2019a]"
 }
