@@ -98,14 +98,61 @@ test "a fresh assignment respells an old key, and an update carries that into th
     == "\\cite\{vanderBerg2020,Lee2019}"
 }
 
-// See the open question in NOTES.md.
-test "stable mode keeps a key in the old spelling, which uses up no letter of the new one" {
-  old_key: Text = each("van der Berg2020", "van der Berg2020a")
-  previous = key_map([("x", old_key)])
-  works = [work("x", "van der Berg", 2020), work("y", "van der Berg", 2020)]
+// Returns the key of z, which is the only new work, having checked that the old keys are kept.
+fn new_key(works: [Work], take old_pairs: List<(Text, Text)>) -> Text {
+  previous = key_map(old_pairs)
   revision = stable(works, previous, _ => 0)
-  expect revision.keys == key_map([("x", old_key), ("y", "vanderBerg2020a")])
+  expect revision.keys.filter((id, _) => id != "z") == previous
   expect revision.changes.is_empty()
-  expect stable(works[1..], previous, _ => 0).keys
-    == key_map([("x", old_key), ("y", "vanderBerg2020")])
+  revision.keys["z"]
+}
+
+// z is always listed, and each of the others is tried both listed and not.
+fn de_wit_works(others: [Str]) -> List<Work> {
+  var works: List<Work> = [work("z", "de Wit", 2019)]
+  for id in others {
+    if each(false, true) { works.push(work(id, "de Wit", 2019)) }
+  }
+
+  works
+}
+
+test "a key in the old spelling uses up its letter" {
+  expect new_key(de_wit_works(["x", "y"]), [("x", "de Wit2019a"), ("y", "de Wit2019b")])
+    == "deWit2019c"
+}
+
+test "a key in the old spelling keeps its work in the group" {
+  expect new_key(de_wit_works(["x"]), [("x", each("de Wit2019", "de Wit2019b"))]) == "deWit2019a"
+}
+
+test "stable mode keeps a key in the old spelling, and goes on from its letter" {
+  (old_key, expected) =
+    each(("van der Berg2020", "vanderBerg2020a"), ("van der Berg2020a", "vanderBerg2020b"))
+  works = [work("x", "van der Berg", 2020), work("z", "van der Berg", 2020)]
+  expect new_key(works[each(0, 1)..], [("x", old_key)]) == expected
+}
+
+test "a hyphen right before a kept key's last digits is a minus sign" {
+  expect new_key([work("z", "Pseudo-Plato", -380)], [("x", "Pseudo-Plato-380a")])
+    == "PseudoPlato-380b"
+  expect new_key([work("z", "Plato", 380)], [("x", "Plato-380")]) == "Plato380"
+  expect new_key([work("z", "Plato", -380)], [("x", "Plato--380")]) == "Plato-380a"
+  expect new_key([work("z", "R-2", 19)], [("x", "R-2 19")]) == "R219a"
+}
+
+test "two kept keys that now read alike aren't a shared key" {
+  expect new_key([work("z", "O'Neil", 2018)], [("x", "O'Neil2018a"), ("y", "ONeil2018a")])
+    == "ONeil2018b"
+}
+
+test "a kept key is only respelled if it has a stem" {
+  expect new_key([work("z", "Lee", 2019)], [("x", "Lee_2019a")]) == "Lee2019b"
+  expect new_key([work("z", "Lee", 2019)], [("x", "Lee2019-a")]) == "Lee2019"
+}
+
+test "a corrected work with a key in the old spelling leaves its group, but still holds that key" {
+  works = [work("x", "de Wit", 2020), work("z", "de Wit", 2019)]
+  expect new_key(works, [("x", "de Wit2019a")]) == "deWit2019"
+  expect new_key(works, [("x", "de Wit2019")]) == "deWit2019a"
 }
