@@ -10,6 +10,7 @@ must only panic explicitly
 must terminate
 
 import ./mentions { Place, Span }
+import ./names
 import ./register { Register }
 import ./suffix
 
@@ -89,6 +90,13 @@ pub fn stable<K: Ordered, E>(
   }
 
   claim if succeeds { result.changes.is_empty() }
+
+  // A new work never gets a key that a kept key would be in today's spelling.
+  claim if succeeds {
+    every id, key in result.keys {
+      previous.has(id) or every _, kept in previous { key != as_spelled_today(kept) }
+    }
+  }
 
   // No letters are skipped.
   claim if succeeds {
@@ -240,10 +248,9 @@ pub spec fn is_repeated(works: [Work], id: Text) -> Bool {
 // A group is named by its author and year, as they're written in a key.
 pub spec fn group_of(work: Work) -> [u8] { name_in_key(work.author) + signed_decimal(work.year) }
 
-// A name's ASCII letters, its digits and the bytes of its characters outside ASCII, in their order.
-pub spec fn name_in_key(name: [u8]) -> [u8] {
-  name.filter(byte => byte.is_letter() or byte.is_digit() or byte >= 128)
-}
+// These two are here so that an importer's claims can use them.
+pub spec fn name_in_key(name: [u8]) -> [u8] { names.name_in_key(name) }
+pub spec fn as_spelled_today(key: [u8]) -> [u8] { names.as_spelled_today(key) }
 
 // The work's key is its author, its year and a suffix, and no earlier letters are free.
 pub spec fn has_next_key(keys: Map<Text, Text>, work: Work) -> Bool {

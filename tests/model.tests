@@ -91,15 +91,31 @@ fn names_group(key: Str, bare: Str) -> Bool {
   key.strip_prefix(bare) is some(rest) and rest.bytes.all(byte => byte is 'a'..='z')
 }
 
-fn model_key(entry: Entry, entries: [Entry], keys: Map<Text, Text>) -> Text {
-  bare = entry.label()
-  has_company = entries.any(other => other.id != entry.id and other.label() == bare)
-    or keys.any((id, key) => names_group(key, bare) and entries.all(other => other.name() != id))
+// A kept key, as it would be spelled today.
+fn respelled(key: Str) -> Text {
+  var name = key.char_list(), ending = List<Char>()
+  while name.last() is some('a'..='z') { ending.insert(0, name.remove(name.size - 1)) }
+  if name.last() is not some('0'..='9') { return key }
+  while name.last() is some('0'..='9') { ending.insert(0, name.remove(name.size - 1)) }
+  if name.last() is some('-') { ending.insert(0, name.remove(name.size - 1)) }
+  spelled(Text.from_chars(name)) + Text.from_chars(ending)
+}
 
-  used = keys.values()
+fn first_free_key(bare: Str, has_company: Bool, keys: Map<Text, Text>) -> Text {
+  used = keys.map((_, key) => respelled(key))
   var suffix: Text = if has_company { "a" } else { "" }
   while used.has(bare + suffix) { suffix = next_suffix(suffix) }
   bare + suffix
+}
+
+fn model_key(entry: Entry, entries: [Entry], keys: Map<Text, Text>) -> Text {
+  bare = entry.label()
+  has_company = entries.any(other => other.id != entry.id and other.label() == bare)
+    or keys.any(
+      (id, key) => names_group(respelled(key), bare) and entries.all(other => other.name() != id)
+    )
+
+  first_free_key(bare, has_company, keys)
 }
 
 fn model_keys(entries: [Entry], previous: Map<Text, Text>) -> Map<Text, Text> {
@@ -266,6 +282,22 @@ test "new works beside any two handwritten keys get what the model gives them" {
 
   steps.push(each(Step.enter(2, lee_19), Step.enter_series(28, lee_19)))
   check_history(steps + [:assign_stable, :assign_fresh])
+}
+
+test "a new work beside any short key of an unlisted work gets what the model gives it" {
+  var keys: List<Text> = [""]
+  for _ in 0..5 {
+    keys = List.filled(1, "")
+      + keys.flat_map(start => ["é", "a", "1", "-", " "].map(piece => start + piece))
+  }
+
+  work = Work { id: "new", author: each("", "a", "é", "é1"), year: each(1, 11, -1) }
+  bare = "{work.author}{work.year}"
+  for key in keys {
+    previous: Map<Text, Text> = Map.of_pairs([("old", key)])
+    expect citekeys.stable([work], previous, _ => 0).keys["new"]
+      == first_free_key(bare, names_group(respelled(key), bare), previous)
+  }
 }
 
 test "any name is spelled as the model spells it" (author: Text, year: Int) {
