@@ -1,7 +1,7 @@
 # Notes
 
 ## Open questions about the spec
-- **In stable mode, does a key in the old spelling use up its letter for the new spelling?** No. A letter is free if no work holds that very key, as it is after an author is corrected. So `van der Berg2020a` is kept, and a new work by that author in 2020 gets vanderBerg2020a beside it, or vanderBerg2020 if the old work is no longer listed. The keys differ, but look alike until a fresh assignment. The other choice would be to give it vanderBerg2020b, and so leave vanderBerg2020a unused.
+None.
 
 ## Rules that must always hold
 1. Every work gets a key, and no two works share one.
@@ -13,6 +13,7 @@
 7. An updated manuscript cites the same works as before, in the same order and places. Nothing else becomes a citation, and no byte outside a citation changes.
 8. The author's part of a key that an assignment makes has exactly the name's ASCII letters, its digits and its characters outside ASCII, in their order.
 9. An update never changes a citation whose old key is only a number.
+10. In stable mode, a new work never gets a key that a kept key would be in today's spelling.
 
 ## Other rules
 ### Assignments
@@ -22,8 +23,8 @@
 - A year can be any whole number, and is written plainly, as in Plato-380.
 - A repeated id or a shared key is refused before the sort key is asked about any work. If there are several such mistakes, the refusal names just one.
 - "The next unused letter" is the first free one, so beside Lee2019a and Lee2019c a new work gets Lee2019b.
-- A work that's in the previous map, but no longer in the list, keeps its key in stable mode, and still counts as one of the group that its key names. A fresh assignment drops it, and reports that as a change.
-- Unique and stable keys come before "a work alone in its group carries no suffix". In stable mode an old work keeps its suffix even if it's now alone, and a new work that's alone gets a letter if an old work holds its bare key.
+- A work that's in the previous map, but no longer in the list, keeps its key in stable mode, and still counts as one of the group that its key names, in today's spelling. A fresh assignment drops it, and reports that as a change.
+- Unique and stable keys come before "a work alone in its group carries no suffix". In stable mode an old work keeps its suffix even if it's now alone, and a new work that's alone gets a letter if an old work holds its bare key, in any spelling that's the same today.
 - Authors and years that read the same in a key are one group, as "R2" in 19 and "R" in 219 are, and "O'Neil" and "ONeil" in the same year.
 - Sort keys with a NaN in them go last, in the order of the list, and aren't refused. So (1, NaN) comes after (2, 1.5).
 - What's left of two names is compared byte for byte. "Lee" and "lee" are two authors, and so are two encodings of "Müller".

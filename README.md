@@ -55,7 +55,9 @@ A key has the name's ASCII letters, its digits and its characters outside ASCII,
 
 - Every character outside ASCII stays byte for byte, even a curly apostrophe or a no-break space. So O’Hara gets `O’Hara2018`, where O'Hara gets `OHara2018`. If your markup can't cite such a key, replace those characters in the name first.
 - Names that are spelled the same in a key share their letters. O'Neil and ONeil in 2018 get `ONeil2018a` and `ONeil2018b`.
-- `stable` keeps a key from an earlier version of the package, such as `van der Berg2020a`, as it is. New works get the new spelling, whose letters start again, so `vanderBerg2020a` can be another work's key. To respell the old keys, call `fresh` and then `update_manuscript`, as in step 4 below.
+- `stable` keeps a key from an earlier version of the package, such as `de Wit2019a`, byte for byte, and a manuscript has to cite it that way. To respell the old keys, call `fresh` and then `update_manuscript`, as in step 4 below.
+- To decide which keys are free, and which group an unlisted work counts in, `stable` takes each kept key in *today's spelling*. So beside `de Wit2019a` and `de Wit2019b`, a third work gets `deWit2019c`. If a key ends in digits and any letters a to z, those stay, with a minus sign right before the digits, and the rest is spelled as a name is. Any other key is taken as it is. Two kept keys that now read alike aren't a shared key.
+- A hyphen right before a kept key's last digits is always taken for a minus sign. So a handwritten `Lee-2019a` counts as Lee in -2019, and a new work by Lee in 2019 can get `Lee2019a` beside it.
 
 ## From a draft to a published manuscript
 1. **Draft.** Assign keys with `fresh`, and save the map with the manuscript.
@@ -88,11 +90,12 @@ The rules for `stable` and `fresh` are proved for the usual types of sort key, w
 
 - Every listed work gets a key, and no two works share one. Keys are compared byte for byte.
 - In stable mode, every work in the previous map keeps exactly its old key, and the list of changes is empty.
-- A new key is the author's part, the year and a suffix, and no free letters are skipped. `bare_key` gives the same without the suffix.
+- In stable mode, a new work never gets a key that a kept key would be in today's spelling. So beside a key that has a name as it was given, a year and a suffix, no new work gets that author, year and suffix, unless a hyphen in the name is taken for a minus sign.
+- A new key is the author's part, the year and a suffix, and no free letters are skipped. A key is free if no work's key would be that one in today's spelling. `bare_key` gives the same without the suffix.
 - The author's part has exactly the name's ASCII letters, its digits and its characters outside ASCII, in their order. A new key has no ASCII space, control character or punctuation, apart from a minus sign if its year is negative.
 - Within a group, the letters follow the sort key, ties follow the list, and NaNs go last. That's among all works in a fresh assignment, and among the new ones in stable mode.
 - In a fresh assignment, a work has no suffix exactly when it's alone in its group.
-- In stable mode, a new work has no suffix exactly when it's alone in its group and its bare key is free. A work that's in the previous map, but no longer listed, still counts in the group that its key names.
+- In stable mode, a new work has no suffix exactly when it's alone in its group and its bare key is free. A work that's in the previous map, but no longer listed, still counts in the group that its key names, in today's spelling.
 - Different suffix numbers have different letters. They run from a to z, then aa, ab and so on, with none left out.
 - The changes list each old key that changed or was dropped, once, and nothing else. Each gives the same work's new key, or none if it was dropped.
 - An assignment is refused exactly when an id is repeated or a previous key is shared. The refusal names such an id, or such a key and two works that hold it.
@@ -124,6 +127,6 @@ For another type, put a claim on your own function that calls the package, and `
 - The wording of the refusals' messages.
 - That the example above prints what its comments say, and that `stet add` warns of no guard or loop.
 
-The tests also compare both modes with a slow model, on generated histories of up to 40 works. Those have names with punctuation, additions, corrections, withdrawals, handwritten keys and lookups that fail. The model is also tried on every set of gaps among b, y, z, aa, ab and ac, and on every pair from a list of handwritten keys.
+The tests also compare both modes with a slow model, on generated histories of up to 40 works. Those have names with punctuation, additions, corrections, withdrawals, handwritten keys and lookups that fail. The model is also tried on every set of gaps among b, y, z, aa, ab and ac, on every pair from a list of handwritten keys, and beside every short key made from five pieces of text.
 
 Reading and updating are compared with a slow model too, on generated maps and manuscripts, on every pair of short keys, and on every short manuscript, all made from eight pieces of text.

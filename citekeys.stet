@@ -18,25 +18,17 @@ import ./suffix
 // next.
 pub data Work { id: Text, author: Text, year: Int }
 
-// What a key leaves out of a name. No byte of a character outside ASCII is in this set.
-const left_out = ascii_set_where(byte => not byte.is_letter() and not byte.is_digit())
-
 // The work's key without any suffix, such as vanderBerg2020 for "van der Berg" in 2020. Works that
 // have the same bare key make up a group.
 pub fn Work.bare_key(self) -> Text {
   claim result == group_of(self) and suffix.ends_in_digit(result)
-
-  var key = "", rest = @author[..]
-  key.reserve(rest.size + 4)  // Most years have four digits.
-  while rest.bytes.find_in(left_out) is some(at) {
-    invariant key.bytes + name_in_key(rest) == name_in_key(@author)
-
-    prove name_in_key(rest[..at]) == rest.bytes[..at]
-    key.add(rest[..at])
-    rest = rest[at + 1..]
+  claim as_spelled_today(result) == result by {
+    names.name_is_respelled(name_in_key(@author), @year)
   }
 
-  key.add(rest)
+  var key = ""
+  key.reserve(@author.size + 4)  // Most years have four digits.
+  names.add_name(edit key, @author)
   key.add_int(@year)
   key
 }
@@ -58,7 +50,8 @@ pub data Assignment { keys: Map<Text, Text>, changes: List<Change> }
 
 // Keeps every key in previous, even that of a work that's no longer listed, so there are never any
 // changes. New works take the first letters that are free, in the order of sort_key, which is only
-// asked about those works.
+// asked about those works. A kept key counts as it would be spelled today, so "de Wit2019a" uses up
+// deWit2019a.
 pub fn stable<K: Ordered, E>(
   works: [Work],
   previous: Map<Text, Text>,
@@ -132,6 +125,7 @@ pub fn stable<K: Ordered, E>(
   var given = Register.of(previous)
   new_works = sorted_new_works(works, previous, sort_key)
   add_in_order(edit given, new_works, lone_ids(works, ids, previous))
+  prove letters_rise(given.keys, new_works)
   Assignment { keys: given.keys, changes: [] }
 }
 
@@ -190,7 +184,7 @@ pub fn fresh<K: Ordered, E>(
   claim if succeeds { lists_the_changes(result.changes, previous, result.keys) }
 
   // No find-and-replace could tell apart the citations of two works that shared a key.
-  _ = Register.of(previous)
+  _ = register.holders_of(previous)
 
   keys = stable(works, Map(), sort_key).keys
   changes = changes_between(previous, keys)
@@ -273,10 +267,11 @@ pub spec fn is_only_one_listed(work: Work, works: [Work]) -> Bool {
   every other in works { other.id == work.id or group_of(other) != group_of(work) }
 }
 
-// A work that's only in previous counts as one of the group that its key names.
+// A work that's only in previous counts as one of the group that its key names, in today's
+// spelling.
 pub spec fn is_alone(work: Work, works: [Work], previous: Map<Text, Text>) -> Bool {
   is_only_one_listed(work, works) and every id, key in previous {
-    is_listed(works, id) or not suffix.is_in_group(key, group_of(work))
+    is_listed(works, id) or not suffix.is_in_group(as_spelled_today(key), group_of(work))
   }
 }
 

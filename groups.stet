@@ -49,8 +49,9 @@ fn group_sizes(bare_keys: [Text]) -> Map<Text, Int> {
 fn unlisted_groups(ids: Set<Text>, previous: Map<Text, Text>) -> Set<Text> {
   claim every bare_key: Text {
     if suffix.ends_in_digit(bare_key) {
-      result.has(bare_key)
-        == any id, key in previous { not ids.has(id) and suffix.is_in_group(key, bare_key) }
+      result.has(bare_key) == any id, key in previous {
+        not ids.has(id) and suffix.is_in_group(as_spelled_today(key), bare_key)
+      }
     }
   }
 
@@ -59,12 +60,14 @@ fn unlisted_groups(ids: Set<Text>, previous: Map<Text, Text>) -> Set<Text> {
     invariant every bare_key: Text {
       if suffix.ends_in_digit(bare_key) {
         groups.has(bare_key) == any seen, seen_key in previous {
-          not _rest.has(seen) and not ids.has(seen) and suffix.is_in_group(seen_key, bare_key)
+          not _rest.has(seen)
+            and not ids.has(seen)
+            and suffix.is_in_group(as_spelled_today(seen_key), bare_key)
         }
       }
     }
 
-    if not ids.has(id) { groups.add(suffix.strip(key)) }
+    if not ids.has(id) { groups.add(suffix.strip(names.respelled(key))) }
   }
 
   groups

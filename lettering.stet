@@ -12,6 +12,10 @@ fn add_in_order(edit given: Register, new_works: [Work], lone: Set<Text>) {
     given.keys.has(id) == ((old given.keys).has(id) or is_listed(new_works, id))
   }
 
+  claim every id, key in given.keys {
+    (old given.keys).has(id) or not register.is_taken(old given.keys, key)
+  }
+
   claim if is_ready { are_lettered(new_works, old given.keys, given.keys, lone) }
 
   for at, work in new_works {
@@ -20,11 +24,38 @@ fn add_in_order(edit given: Register, new_works: [Work], lone: Set<Text>) {
       given.keys.has(id) == ((old given.keys).has(id) or is_listed(new_works[..at], id))
     }
 
+    invariant every id, key in given.keys {
+      (old given.keys).has(id) or as_spelled_today(key) == key
+    }
+
+    invariant every id, key in given.keys {
+      (old given.keys).has(id) or not register.is_taken(old given.keys, key)
+    }
+
     invariant if is_ready {
       are_lettered(new_works[..at], old given.keys, given.keys, lone)
     }
 
+    spec before = given.keys
+    prove if is_ready { not before.has(work.id) }
+    prove if is_ready and lone.has(work.id) {
+      register.is_taken(before, group_of(work)) == register.is_taken(old given.keys, group_of(work))
+    } by {
+      prove every earlier in new_works[..at] {
+        as_spelled_today(before[earlier.id]) != group_of(work)
+      } by {
+        prove has_next_key(before, earlier) and group_of(earlier) != group_of(work)
+      }
+    }
+
     given.add(work.id, work.bare_key(), is_alone: lone.has(work.id))
+    prove if is_ready { has_next_key(given.keys, work) }
+    prove if is_ready {
+      every earlier in new_works[..at] {
+        has_next_key(given.keys, earlier)
+          and number_in(given.keys, earlier) == number_in(before, earlier)
+      }
+    }
   }
 }
 

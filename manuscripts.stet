@@ -29,7 +29,7 @@ pub fn read_manuscript(manuscript: Str, keys: Map<Text, Text>) -> Reading fails 
     result.uncited == keys.keys().filter(id => result.citations.all(citation => citation.id != id))
   }
 
-  given = Register.of(keys)
+  holders = register.holders_of(keys)
   var citations = List<Citation>(), strays = List<Stray>(), cited = Set<Text>()
   spec spans = mentions.mentions_in(manuscript, keys)
   for at, mention in mentions.find(manuscript, keys) {
@@ -49,7 +49,7 @@ pub fn read_manuscript(manuscript: Str, keys: Map<Text, Text>) -> Reading fails 
     }
 
     prove mention.place.span() == spans[at]
-    if given.holder(mention.spelling) is some(id) {
+    if holders.get(mention.spelling) is some(id) {
       citations.push(Citation { id, key: mention.spelling, line: mention.line })
       cited.add(id)
     } else {
@@ -150,16 +150,16 @@ pub fn update_manuscript(
     }
   }
 
-  old_register = Register.of(old_keys)
-  new_register = Register.of(new_keys)
-  all_cited = find_cited(manuscript, old_register)
+  old_holders = register.holders_of(old_keys)
+  new_holders = register.holders_of(new_keys)
+  all_cited = find_cited(manuscript, old_keys, old_holders)
   prove all_cited.map(cited => cited.citation) == read_manuscript(manuscript, old_keys).citations
   (updated, replaced) = replace_citations(manuscript, all_cited, new_keys)
   prove is_replaced(manuscript, old_keys, before, updated, new_keys, spans_of(replaced))
   refuse_changed_numbers(all_cited, new_keys)
 
   // No two works share a new key, so a citation in the same place is of the same work.
-  found = find_cited(updated, new_register).map(cited => cited.place)
+  found = find_cited(updated, new_keys, new_holders).map(cited => cited.place)
   prove spans_of(found) == citations_in(updated, new_keys)
   if first_difference(replaced, found) is some(at) {
     prove is_first_misread_line(
@@ -176,28 +176,29 @@ pub fn update_manuscript(
 
 data Cited { place: Place, citation: Citation }
 
-fn find_cited(manuscript: Str, given: Register) -> List<Cited> {
-  spec spans = citations_in(manuscript, given.keys)
+fn find_cited(manuscript: Str, keys: Map<Text, Text>, holders: Map<Str, Str>) -> List<Cited> {
+  spec spans = citations_in(manuscript, keys)
 
+  proved require register.are_holders(holders, keys)
   claim result.map(cited => cited.place.span()) == spans
-  claim lists_citations(result.map(cited => cited.citation), manuscript, given.keys, spans)
+  claim lists_citations(result.map(cited => cited.citation), manuscript, keys, spans)
   claim every cited in result {
     manuscript.is_boundary(cited.place.start) and manuscript.is_boundary(cited.place.end)
   }
 
-  spec all_spans = mentions.mentions_in(manuscript, given.keys)
+  spec all_spans = mentions.mentions_in(manuscript, keys)
   var found = List<Cited>()
-  for at, mention in mentions.find(manuscript, given.keys) {
+  for at, mention in mentions.find(manuscript, keys) {
     invariant found.map(cited => cited.place.span())
-      == all_spans[..at].filter(span => is_key_at(manuscript, given.keys, span))
+      == all_spans[..at].filter(span => is_key_at(manuscript, keys, span))
     invariant every cited in found {
-      is_citation_at(cited.citation, manuscript, given.keys, cited.place.span())
+      is_citation_at(cited.citation, manuscript, keys, cited.place.span())
         and manuscript.is_boundary(cited.place.start)
         and manuscript.is_boundary(cited.place.end)
     }
 
     prove mention.place.span() == all_spans[at]
-    id = given.holder(mention.spelling) else continue
+    id = holders.get(mention.spelling) else continue
     citation = Citation { id, key: mention.spelling, line: mention.line }
     found.push(Cited { place: mention.place, citation })
   }

@@ -2,6 +2,8 @@
 // and has the claims of stable and fresh proved for the sort keys that it passes them.
 
 import ./citekeys { Reading, RepeatedId, SharedKey, Work }
+import ./names
+import ./suffix
 
 // After two more editions, each with any list of works, a key that was cited in the first still
 // leads to the same work, and to no other.
@@ -73,6 +75,33 @@ spec fn is_one_word(key: [u8], year: Int) -> Bool {
   every byte in key {
     byte is 'A'..='Z' | 'a'..='z' | '0'..='9' | 128..=255 or (byte == '-' and year < 0)
   }
+}
+
+// Earlier versions of the package wrote the name in a key as it was given. If such a key is kept,
+// no new work gets the same author, year and suffix, unless a hyphen was taken for a minus sign.
+pub fn revise_beside_old_key(
+  old_work: Work,
+  number: Size,
+  works: [Work],
+  previous: Map<Text, Text>,
+  month: readonly fn(Work) -> Int,
+) -> Map<Text, Text> {
+  spec old_stem = old_work.author.bytes + signed_decimal(old_work.year)
+  spec is_kept =
+    previous.get(old_work.id) is some(key) and key == old_stem + suffix.spelling(number)
+  spec is_plain = old_work.year < 0 or not names.ends_in_minus_sign(old_work.author)
+
+  claim succeeds == citekeys.is_valid_input(works, previous)
+  claim if succeeds and is_kept and is_plain {
+    every id, key in result {
+      previous.has(id) or key != citekeys.group_of(old_work) + suffix.spelling(number)
+    }
+  } by {
+    names.name_is_respelled(old_work.author, old_work.year)
+    names.suffix_stays(old_stem, number)
+  }
+
+  citekeys.stable(works, previous, month).keys
 }
 
 // A sort key's own failure.

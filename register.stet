@@ -1,5 +1,6 @@
 // Records which work holds which key, so that no key is given out twice.
 
+import ./names
 import ./suffix
 
 // Two works have the same key in the previous map.
@@ -11,24 +12,13 @@ SharedKey is Shown {
   }
 }
 
-pub type Register {
-  pub readonly keys: Map<Text, Text>,  // from each id to its key
-  holders: Map<Text, Text>,            // from each key back to its id
-
-  // For each bare key, the suffixes from 1 up to this number are all taken. Without it, a large
-  // group would take quadratic time.
-  taken_up_to: Map<Text, Size>,
-}
-  claim every id, key in @keys { @holders.get(key) == id }
-  claim every key, id in @holders { @keys.get(id) == key }
-  claim every bare_key, last in @taken_up_to { all_taken(@keys, bare_key, last) }
-
-pub fn Register.of(keys: Map<Text, Text>) -> Register fails SharedKey {
+// Returns the id of the work that has each key, byte for byte.
+pub fn holders_of(keys: Map<Text, Text>) -> Map<Str, Str> fails SharedKey {
   claim fails == not are_unique(keys)
   claim if fails SharedKey(problem) { is_shared(keys, problem) }
-  claim if succeeds { identical(result.keys, keys) }
+  claim if succeeds { are_holders(result, keys) }
 
-  var holders = Map<Text, Text>()
+  var holders = Map<Str, Str>()
   for id, key in keys {
     invariant every held, holder in holders { keys.get(holder) == held and not _rest.has(holder) }
 
@@ -37,25 +27,44 @@ pub fn Register.of(keys: Map<Text, Text>) -> Register fails SharedKey {
     holders[key] = id
   }
 
-  Register { keys, holders, taken_up_to: Map() }
+  holders
 }
 
-// Returns the id of the work that has this key.
-pub fn Register.holder(self, key: Str) -> Str? {
-  claim match result {
-    some(id) => @keys.get(id) == key
-    none => not is_taken(@keys, key)
-  }
+pub type Register {
+  pub readonly keys: Map<Text, Text>,  // from each id to its key
+  taken: Set<Text>,                    // those keys, as they would be spelled today
 
-  try @holders.get(key)
+  // For each bare key, the suffixes from 1 up to this number are all taken. Without it, a large
+  // group would take quadratic time.
+  taken_up_to: Map<Text, Size>,
+}
+  claim are_unique(@keys)
+  claim every key in @taken { is_taken(@keys, key) }
+  claim every _, held in @keys {
+    any key in @taken { key == names.as_spelled_today(held) }
+  }
+  claim every bare_key, last in @taken_up_to { all_taken(@keys, bare_key, last) }
+
+pub fn Register.of(keys: Map<Text, Text>) -> Register fails SharedKey {
+  claim fails == not are_unique(keys)
+  claim if fails SharedKey(problem) { is_shared(keys, problem) }
+  claim if succeeds { identical(result.keys, keys) }
+
+  _ = holders_of(keys)
+  var taken = Set<Text>()
+  for _, key in keys { taken.add(names.respelled(key)) }
+
+  Register { keys, taken, taken_up_to: Map() }
 }
 
 // Gives a new work the bare key if it's alone in its group and that key is free, and otherwise the
 // first letters that are free. A work that has a key already keeps it.
 pub fn Register.add(edit self, id: Str, bare_key: Str, is_alone: Bool) {
+  proved require suffix.ends_in_digit(bare_key) and names.as_spelled_today(bare_key) == bare_key
   claim @keys.has(id) and if (old @keys).has(id) { identical(self, old self) }
-  claim if not (old @keys).has(id) and suffix.ends_in_digit(bare_key) {
+  claim if not (old @keys).has(id) {
     is_next_key(@keys, bare_key, @keys[id])
+      and names.as_spelled_today(@keys[id]) == @keys[id]
       and not is_taken(old @keys, @keys[id])
       and (suffix.number_of(@keys[id]) == 0) == (is_alone and not is_taken(old @keys, bare_key))
   }
@@ -64,14 +73,15 @@ pub fn Register.add(edit self, id: Str, bare_key: Str, is_alone: Bool) {
 
   if @keys.has(id) { return }
   var key: Text = bare_key
-  if not is_alone or @holders.has(key) {
+  if not is_alone or @taken.has(key) {
     number = @first_free_number(bare_key)
     proof suffix.number_reads_back_from_key(bare_key, number)
+    proof names.suffix_stays(bare_key, number)
     key += suffix.letters(number)
     @taken_up_to[bare_key] = number
   }
 
-  @holders[key] = id
+  @taken.add(key)
   @keys[id] = key
 }
 
@@ -81,7 +91,7 @@ fn Register.first_free_number(self, bare_key: Str) -> Size {
 
   last = @taken_up_to.get(bare_key) else 0
   for number in last + 1..@keys.size + 1 {
-    if not @holders.has(bare_key + suffix.letters(number)) { return number }
+    if not @taken.has(bare_key + suffix.letters(number)) { return number }
   }
 
   // Every work holds one of those suffixes, so none is left to hold the next.
@@ -106,8 +116,14 @@ pub spec fn is_shared(keys: Map<Text, Text>, problem: SharedKey) -> Bool {
     and keys.get(problem.second_id) == problem.key
 }
 
+pub spec fn are_holders(holders: Map<Str, Str>, keys: Map<Text, Text>) -> Bool {
+  (every id, key in keys { holders.get(key) == id })
+    and every key, id in holders { keys.get(id) == key }
+}
+
+// Some work's key would be this one in today's spelling.
 pub spec fn is_taken(keys: Map<Text, Text>, key: [u8]) -> Bool {
-  any _, held in keys { held.bytes == key }
+  any _, held in keys { names.as_spelled_today(held) == key }
 }
 
 // The suffixes from 1 to last are all taken.
@@ -129,6 +145,6 @@ proof fn taken_are_few(keys: Map<Text, Text>, bare_key: [u8], last: Int) {
   pigeonhole(
     range_list(1, last + 1),
     number => bare_key + suffix.spelling(number),
-    keys.values().map(key => key.bytes),
+    keys.values().map(key => names.as_spelled_today(key)),
   )
 }

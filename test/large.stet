@@ -43,6 +43,17 @@ fn check_punctuated_names() {
     check(keys[work.id] == "OBrien2019" + citekeys.suffix_letters(n + 1), "a punctuated name")
   }
 
+  // The first half of them already have keys, in the old spelling.
+  previous = Map.of(
+    works[..count / 2],
+    work => (work.id, "{work.author}2019{citekeys.suffix_letters(position(work) + 1)}"),
+  )
+  revised = citekeys.stable(works, previous, position).keys
+  check(
+    works.all(work => revised[work.id] == (previous.get(work.id) else keys[work.id])),
+    "the old spelling",
+  )
+
   long_work = Work { id: "0", author: "é, ".repeat(2_500_000), year: 2019 }
   long_key = citekeys.fresh([long_work], Map(), position).keys["0"]
   check(long_key == "é".repeat(2_500_000) + "2019", "a name of 10 MB")
