@@ -7,23 +7,24 @@ Add it to your project with `stet add PATH/TO/THIS/FOLDER local/citekeys`, and t
 import local/citekeys { Work }
 
 fn main() {
-  bees = Work { id: "bees", author: "Lee", year: 2019 }
   ants = Work { id: "ants", author: "Lee", year: 2019 }
-  months = Map.of_pairs([(bees.id, 6), (ants.id, 2)])
+  bees = Work { id: "bees", author: "Lee", year: 2019 }
+  wasps = Work { id: "wasps", author: "Lee", year: 2019 }
+  months = Map.of_pairs([(ants.id, 2), (bees.id, 6), (wasps.id, 4)])
 
-  draft = citekeys.fresh([bees], Map(), work => months[work.id])
-  Console.print(draft.keys["bees"])  // Lee2019
+  draft = citekeys.fresh([ants, bees], Map(), work => months[work.id])
+  Console.print("{draft.keys["ants"]} {draft.keys["bees"]}")  // Lee2019a Lee2019b
+  manuscript = "Bees swarm [Lee2019b]."
 
-  revision = citekeys.stable([bees, ants], draft.keys, work => months[work.id])
-  Console.print("{revision.keys["bees"]} {revision.keys["ants"]}")  // Lee2019 Lee2019a
+  revision = citekeys.stable([ants, bees, wasps], draft.keys, work => months[work.id])
+  Console.print(revision.keys["wasps"])  // Lee2019c
 
-  manuscript = "Bees swarm [Lee2019], and so do ants [Lee2019a]."
   reading = citekeys.read_manuscript(manuscript, revision.keys)
-  Console.print("{reading.citations.size} cited, {reading.strays.size} stray")  // 2 cited, 0 stray
+  Console.print("{reading.citations.size} cited, {reading.strays.size} stray")  // 1 cited, 0 stray
 
-  published = citekeys.fresh([bees, ants], revision.keys, work => months[work.id])
+  published = citekeys.fresh([ants, bees, wasps], revision.keys, work => months[work.id])
   updated = citekeys.update_manuscript(manuscript, revision.keys, published.keys)
-  Console.print(updated)  // Bees swarm [Lee2019b], and so do ants [Lee2019a].
+  Console.print(updated)  // Bees swarm [Lee2019c].
 }
 ```
 

@@ -20,6 +20,13 @@ test -s expected.txt
 stet run > printed.txt
 diff expected.txt printed.txt
 
+# With a typo that the revision would make a citation of wasps, the example stops at that revision.
+cp src/main.stet example.txt
+sed 's/"Bees swarm \[Lee2019b]/"Bees swarm [Lee2019c]/' example.txt > src/main.stet
+if stet run > printed.txt 2> refusal.txt; then echo "the typo wasn't refused"; exit 1; fi
+grep 'gained, lost or changed on line 1' refusal.txt
+head -n 1 expected.txt | diff - printed.txt
+
 # A strict program can use the package, and can have a rule proved for its own type of sort key.
 cat > src/main.stet <<'END'
 must not panic
