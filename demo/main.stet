@@ -12,6 +12,15 @@ fn print_keys(stage: Str, keys: Map<Text, Text>) {
 }
 
 fn main() {
+  // Any new map can turn a stray into a citation, so the manuscript is updated to each one.
+  claim after citekeys.fresh returned assigned {
+    citekeys.update_manuscript(new_keys: assigned.keys) called
+  }
+
+  claim after citekeys.stable returned assigned {
+    citekeys.update_manuscript(new_keys: assigned.keys) called
+  }
+
   papers = [
     Paper { id: "wasps", author: "Lee", year: 2019, month: 11 },
     Paper { id: "bees", author: "Lee", year: 2019, month: 6 },

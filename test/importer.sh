@@ -27,6 +27,21 @@ if stet run > printed.txt 2> refusal.txt; then echo "the typo wasn't refused"; e
 grep 'gained, lost or changed on line 1' refusal.txt
 head -n 1 expected.txt | diff - printed.txt
 
+# The example updates its manuscript to every map that it's assigned, as the demo does.
+cat > claims.txt <<'END'
+  claim after citekeys.fresh returned assigned {
+    citekeys.update_manuscript(new_keys: assigned.keys) called
+  }
+
+  claim after citekeys.stable returned assigned {
+    citekeys.update_manuscript(new_keys: assigned.keys) called
+  }
+
+END
+sed '/^fn main() {$/r claims.txt' example.txt > src/main.stet
+grep -q 'claim after' src/main.stet
+stet prove --thorough
+
 # A strict program can use the package, and can have a rule proved for its own type of sort key.
 cat > src/main.stet <<'END'
 must not panic
