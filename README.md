@@ -6,25 +6,37 @@ Add it to your project with `stet add PATH/TO/THIS/FOLDER local/citekeys`, and t
 ```stet
 import local/citekeys { Work }
 
+// A manuscript, and the map that it's written with. Save the two together.
+data Paper { text: Text, keys: Map<Text, Text> }
+
+// Call this after every assignment. If the update is refused, the paper keeps its text and its map.
+fn Paper.adopt(edit self, new_keys: Map<Text, Text>) {
+  @text = citekeys.update_manuscript(@text, @keys, new_keys)
+  @keys = new_keys
+}
+
 fn main() {
   ants = Work { id: "ants", author: "Lee", year: 2019 }
   bees = Work { id: "bees", author: "Lee", year: 2019 }
   wasps = Work { id: "wasps", author: "Lee", year: 2019 }
   months = Map.of_pairs([(ants.id, 2), (bees.id, 6), (wasps.id, 4)])
+  var paper = Paper { text: "", keys: Map() }
 
-  draft = citekeys.fresh([ants, bees], Map(), work => months[work.id])
-  Console.print("{draft.keys["ants"]} {draft.keys["bees"]}")  // Lee2019a Lee2019b
-  manuscript = "Bees swarm [Lee2019b]."
+  draft = citekeys.fresh([ants, bees], paper.keys, work => months[work.id])
+  paper.adopt(draft.keys)
+  Console.print("{paper.keys["ants"]} {paper.keys["bees"]}")  // Lee2019a Lee2019b
+  paper.text = "Bees swarm [Lee2019b]."
 
-  revision = citekeys.stable([ants, bees, wasps], draft.keys, work => months[work.id])
-  Console.print(revision.keys["wasps"])  // Lee2019c
+  revision = citekeys.stable([ants, bees, wasps], paper.keys, work => months[work.id])
+  paper.adopt(revision.keys)  // This would refuse the typo Lee2019c, which is now the key of wasps.
+  Console.print(paper.keys["wasps"])  // Lee2019c
 
-  reading = citekeys.read_manuscript(manuscript, revision.keys)
+  reading = citekeys.read_manuscript(paper.text, paper.keys)
   Console.print("{reading.citations.size} cited, {reading.strays.size} stray")  // 1 cited, 0 stray
 
-  published = citekeys.fresh([ants, bees, wasps], revision.keys, work => months[work.id])
-  updated = citekeys.update_manuscript(manuscript, revision.keys, published.keys)
-  Console.print(updated)  // Bees swarm [Lee2019c].
+  published = citekeys.fresh([ants, bees, wasps], paper.keys, work => months[work.id])
+  paper.adopt(published.keys)
+  Console.print(paper.text)  // Bees swarm [Lee2019c].
 }
 ```
 
@@ -61,14 +73,18 @@ A key has the name's ASCII letters, its digits and its characters outside ASCII,
 - A hyphen right before a kept key's last digits is always taken for a minus sign. So a handwritten `Lee-2019a` counts as Lee in -2019, and a new work by Lee in 2019 can get `Lee2019a` beside it.
 
 ## From a draft to a published manuscript
-1. **Draft.** Assign keys with `fresh`, and save the map with the manuscript.
-2. **Revise.** Add works with `stable`. No key changes, so the text needs no update.
+After every assignment, even a stable one, call `update_manuscript` with the map that the text was written with and the new one, before you save the new map. Then save the new text and the new map together, since updating a text twice would move its citations to other works.
+
+1. **Draft.** Assign keys with `fresh`, update the manuscript from an empty map, and save both. Then cite the works.
+2. **Revise.** Add works with `stable`, update the manuscript, and save both. Then cite the new works. No key changes, so the text comes back as it was, but the update refuses a typo that would become a citation of a new work.
 3. **Check.** Call `read_manuscript`. Mend the strays, and decide whether to keep the works that are never cited.
-4. **Publish.** Call `fresh` for the final keys, and then `update_manuscript` with the map that the text was written with and the new one. They can be any number of assignments apart, or written by hand. Save the new text and the new map together, since updating a text twice would move its citations to other works.
+4. **Publish.** Call `fresh` for the final keys, update the manuscript, and save both.
+
+If an update is refused, don't save the new map. Keep the old one, mend what the refusal names, and assign and update again. After a revision the refusal is `Misread`, and its line has something that the new map would take for a citation. If that's a typo, correct it to a key of the old map. If you cited a new work early, take that citation out, and put it back once the new map is saved. If it's a plain year, give the nameless work of that year a name.
 
 A manuscript is any text, whatever its markup. A *citation* is one of the map's keys, byte for byte, with no ASCII letter or digit right before or after it. A *stray* stands whole in the same way, but has the wrong suffix. It comes from a key that ends in a digit and any letters a to z, by changing, adding or dropping those letters, and it isn't itself a key of the map. Beside Lee2019a and Lee2019b, both Lee2019 and Lee2019d are strays. Reading goes from the start and takes the longest of either, so if "van Lee2019" is a key, it doesn't also cite Lee2019. Lines count from 1, and each line feed ends one.
 
-An update returns no text if one of these applies, and fails with the first that does. Each has a readable message.
+An update's two maps can be any number of assignments apart, or written by hand. It returns no text if one of these applies, and fails with the first that does. Each has a readable message.
 
 | Failure | Why | What it holds |
 |-|-|-|
@@ -126,7 +142,7 @@ For another type, put a claim on your own function that calls the package, and `
 - The order of the changes, which is that of the previous map.
 - Speed, with 200,000 works in one group, with a name of 10 MB, and with manuscripts of 10 MB and 200,000 keys. Those keys are under 40 bytes, apart from a single very long one. Reading and updating slow down as the keys grow: with 200,000 keys of 270 bytes, an update took 30 s and 3 GB.
 - The wording of the refusals' messages.
-- That the example above prints what its comments say, and that `stet add` warns of no guard or loop.
+- That the example above prints what its comments say and refuses the typo, and that `stet add` warns of no guard or loop.
 
 The tests also compare both modes with a slow model, on generated histories of up to 40 works. Those have names with punctuation, additions, corrections, withdrawals, handwritten keys and lookups that fail. The model is also tried on every set of gaps among b, y, z, aa, ab and ac, on every pair from a list of handwritten keys, and beside every short key made from five pieces of text.
 

@@ -31,16 +31,18 @@ fn main() {
 
   months = Map.of(papers, paper => (paper.id, paper.month))
   draft = citekeys.fresh(works_of(papers[..3]), Map(), work => months[work.id])
+  var manuscript = citekeys.update_manuscript("", Map(), draft.keys)
   print_keys("Draft", draft.keys)
+  manuscript.add("[Lee2019a; Okafor2021]")
 
   // The draft is in circulation, so two more papers mustn't disturb its keys.
   revision = citekeys.stable(works_of(papers), draft.keys, work => months[work.id])
+  manuscript = citekeys.update_manuscript(manuscript, draft.keys, revision.keys)
   print_keys("Revision", revision.keys)
+  manuscript.add(" [Lee2019c]")
 
   published = citekeys.fresh(works_of(papers), revision.keys, work => months[work.id])
-  print_keys("Published", published.keys)
-
-  manuscript = "[Lee2019a; Lee2019c; Okafor2021]"
   updated = citekeys.update_manuscript(manuscript, revision.keys, published.keys)
+  print_keys("Published", published.keys)
   Console.print("{manuscript} becomes {updated}")
 }

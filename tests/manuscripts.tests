@@ -137,6 +137,14 @@ test "an update is refused if a citation would be gained" {
   expect update_manuscript("Ok2021\nOk2021b", old_keys(), new_keys()) fails Misread { line: 2 }
 }
 
+test "an update after a revision changes nothing, but refuses a typo that would cite the new work" {
+  before = key_map([("ants", "Lee2019a"), ("bees", "Lee2019b")])
+  works = ["ants", "bees", "wasps"].map(id => citekeys.Work { id, author: "Lee", year: 2019 })
+  after = citekeys.stable(works, before, _ => 0).keys
+  expect update_manuscript("Bees swarm [Lee2019c].", before, after) fails Misread { line: 1 }
+  expect update_manuscript("Bees swarm [Lee2019b].", before, after) == "Bees swarm [Lee2019b]."
+}
+
 test "an update is refused if a citation would become another work's" {
   after = key_map([("x", "Lee2019a"), ("y", "van Lee2019a")])
   expect update_manuscript("van Lee2019", key_map([("x", "Lee2019")]), after) fails Misread {
