@@ -22,15 +22,8 @@ pub data Work { id: Text, author: Text, year: Int }
 // have the same bare key make up a group.
 pub fn Work.bare_key(self) -> Text {
   claim result == group_of(self) and suffix.ends_in_digit(result)
-  claim as_spelled_today(result) == result by {
-    names.name_is_respelled(name_in_key(@author), @year)
-  }
 
-  var key = ""
-  key.reserve(@author.size + 4)  // Most years have four digits.
-  names.add_name(edit key, @author)
-  key.add_int(@year)
-  key
+  names.bare_key(@author, @year)
 }
 
 pub data RepeatedId { id: Text }

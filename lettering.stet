@@ -48,7 +48,7 @@ fn add_in_order(edit given: Register, new_works: [Work], lone: Set<Text>) {
       }
     }
 
-    given.add(work.id, work.bare_key(), is_alone: lone.has(work.id))
+    given.add(work.id, work.author, work.year, is_alone: lone.has(work.id))
     prove if is_ready { has_next_key(given.keys, work) }
     prove if is_ready {
       every earlier in new_works[..at] {

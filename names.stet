@@ -6,7 +6,18 @@ import ./suffix
 const left_out = ascii_set_where(byte => not byte.is_letter() and not byte.is_digit())
 const digits = ascii_set("0123456789")
 
-pub fn add_name(edit key: Text, name: Str) {
+pub fn bare_key(name: Str, year: Int) -> Text {
+  claim result == name_in_key(name) + signed_decimal(year) and suffix.ends_in_digit(result)
+  claim as_spelled_today(result) == result by { name_is_respelled(name_in_key(name), year) }
+
+  var key = ""
+  key.reserve(name.size + 4)  // Most years have four digits.
+  add_name(edit key, name)
+  key.add_int(year)
+  key
+}
+
+fn add_name(edit key: Text, name: Str) {
   claim key == old key.bytes + name_in_key(name)
 
   var rest = name

@@ -59,26 +59,27 @@ pub fn Register.of(keys: Map<Text, Text>) -> Register fails SharedKey {
 
 // Gives a new work the bare key if it's alone in its group and that key is free, and otherwise the
 // first letters that are free. A work that has a key already keeps it.
-pub fn Register.add(edit self, id: Str, bare_key: Str, is_alone: Bool) {
-  proved require suffix.ends_in_digit(bare_key) and names.as_spelled_today(bare_key) == bare_key
+pub fn Register.add(edit self, id: Str, author: Str, year: Int, is_alone: Bool) {
+  spec group = names.name_in_key(author) + signed_decimal(year)
+
   claim @keys.has(id) and if (old @keys).has(id) { identical(self, old self) }
   claim if not (old @keys).has(id) {
-    is_next_key(@keys, bare_key, @keys[id])
+    is_next_key(@keys, group, @keys[id])
       and names.as_spelled_today(@keys[id]) == @keys[id]
       and not is_taken(old @keys, @keys[id])
-      and (suffix.number_of(@keys[id]) == 0) == (is_alone and not is_taken(old @keys, bare_key))
+      and (suffix.number_of(@keys[id]) == 0) == (is_alone and not is_taken(old @keys, group))
   }
 
   claim every other: Text { other == id or @keys.get(other) == (old @keys).get(other) }
 
   if @keys.has(id) { return }
-  var key: Text = bare_key
+  var key = names.bare_key(author, year)
   if not is_alone or @taken.has(key) {
-    number = @first_free_number(bare_key)
-    proof suffix.number_reads_back_from_key(bare_key, number)
-    proof names.suffix_stays(bare_key, number)
+    number = @first_free_number(key)
+    proof suffix.number_reads_back_from_key(key, number)
+    proof names.suffix_stays(key, number)
+    @taken_up_to[key] = number
     key += suffix.letters(number)
-    @taken_up_to[bare_key] = number
   }
 
   @taken.add(key)
