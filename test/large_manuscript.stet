@@ -37,6 +37,28 @@ fn check_rotation(what: Str, key_of: fn(Int) -> Text) {
   check(updated == citing(new_keys, times), what)
 }
 
+// Every key is only a number, so the update is refused for every citation.
+fn check_numbers() {
+  old_keys = keys_by(n => "{n}")
+  times = size / 6
+  text = citing(old_keys, times)
+
+  started = Clock.monotonic()
+  citations = citekeys.read_manuscript(text, old_keys).citations
+  check(citations.size == times and citations.last()?.line == times, "numbers")
+  _ = citekeys.update_manuscript(
+    text,
+    old_keys,
+    keys_by(n => "{n + 1}"),
+  ) catch citekeys.NumericKeys(problem) {
+    check(Clock.monotonic() - started < time_limit * 2, "the time for numbers")
+    check(problem.citations == citations, "the numbers that are refused")
+    return
+  }
+
+  check(false, "the refusal of numbers")
+}
+
 // The text nearly matches the key at every place, and only cites another work at its very end.
 fn check_near_miss(what: Str, filler: Str, key: Str) {
   old_keys = keys_by(n => if n == 0 { "{key}" } else { "Lee{n}" })
@@ -51,8 +73,9 @@ fn check_near_miss(what: Str, filler: Str, key: Str) {
 
 fn main() {
   check_rotation("one group", n => "Lee2019" + citekeys.suffix_letters(n))
-  check_rotation("short keys", n => "{n}")
+  check_rotation("short keys", n => "L{n}")
   check_rotation("long names", n => "de la {citekeys.suffix_letters(n)} Müller and others2019")
+  check_numbers()
 
   check_near_miss("a key with a wrong end", "a ", "a ".repeat(50_000) + "b1")
   check_near_miss("a key with a wrong start", "-", "b" + "-".repeat(100_000))
