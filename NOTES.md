@@ -1,7 +1,8 @@
 # Notes
 
 ## Open questions about the spec
-None.
+- **Does the limit of 10 MB cover an update's result too?** It's taken to. The result is read again before it's returned, so replacing a million short keys with keys of 300 bytes, which makes 285 MB, took 11 s and 5 GB.
+- **Do "a few seconds" have to hold for text that's made to be slow?** They don't yet. With 200,000 keys of 300 bytes that all overlap in 10 MB of random words, an update took 6 s. Where the text and the keys were both random punctuation, reading took up to 8 s and updating 13 s.
 
 ## Rules that must always hold
 1. Every work gets a key, and no two works share one.
@@ -37,4 +38,4 @@ None.
 - Lines count from 1, and only a line feed ends one, even inside a key. A citation or stray is on the line where it begins.
 - An update is refused for the first of these that applies: a shared key in the old map, a shared key in the new one, a cited work with no new key, a citation that would change though its old key is only a number, and a result that wouldn't read as exactly the replaced citations.
 - An empty key is still a key. Two works that have it share a key, and a cited work whose new key is empty would lose its citation, which is the last of those refusals.
-- Reading or updating 10 MB with 200,000 keys takes a few seconds at most.
+- Reading or updating 10 MB with 200,000 keys of up to 300 bytes each takes a few seconds at most.

@@ -95,6 +95,8 @@ An update's two maps can be any number of assignments apart, or written by hand.
 
 An update can't change a key that's only a number, such as the `1999` of a work with no name, since the text can't show whether `In 1999` or `$1999.50` cites it. To get past `NumericKeys`, choose a key that's in neither the text nor the old map, such as `Anon1999`. Write it by hand over each listed number that really is a citation, give it to that work in the old map, and update again. To avoid all this, give such a work a name before you first assign its key.
 
+Reading or updating takes a few seconds at most, and under 2 GB, with up to 10 MB of manuscript, before and after the update, and 200,000 keys of up to 300 bytes each. More or longer keys still work, in time that grows with their total size. Text that was made to be slow, with pieces of different keys at almost every byte, has taken up to 13 s to update.
+
 The package knows nothing of markup, and gives no warning in these cases:
 - Reading counts a plain year or a price as a citation, if that number is a key.
 - A key inside a file name or an address counts as a citation, so `figures/Lee2019a.png` is updated too.
@@ -140,7 +142,7 @@ For another type, put a claim on your own function that calls the package, and `
 - That bad input is refused before the sort key is asked.
 - The order of the letters for a `Bool`, a `u64`, a `Duration`, a list of floats and a record.
 - The order of the changes, which is that of the previous map.
-- Speed, with 200,000 works in one group, with a name of 10 MB, and with manuscripts of 10 MB and 200,000 keys. Those keys are under 40 bytes, apart from a single very long one. Reading and updating slow down as the keys grow: with 200,000 keys of 270 bytes, an update took 30 s and 3 GB.
+- Speed, with 200,000 works in one group, with a name of 10 MB, and with manuscripts of 10 MB and 200,000 keys. The keys are short, or of up to 300 bytes in several shapes, and a few are far longer.
 - The wording of the refusals' messages.
 - That the example above prints what its comments say and refuses the typo, and that `stet add` warns of no guard or loop.
 

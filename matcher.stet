@@ -1,6 +1,9 @@
 // Finds the longest pattern that begins at each place in a text. It's the Aho-Corasick search, run
 // backward, so it takes linear time however long the patterns are, and however they overlap.
 // Searching forward from each place would read the same text again for each long near miss.
+//
+// A node is only linked when its tail is met in the text. Linking them all first is slow for long
+// patterns, and most of them are never met.
 
 import ./trie { Trie }
 
@@ -8,27 +11,37 @@ import ./trie { Trie }
 // longest is the size of the longest pattern that the node's tail begins with, or 0.
 data Link { fallback: Size, longest: Size }
 
-type Matcher { trie: Trie, links: List<Link> }
-  where links.size == trie.nodes.size and links.all(link => link.fallback < links.size)
+type Matcher { trie: Trie, links: List<Link>, is_linked: List<Bool> }
+  where links.size == trie.nodes.size
+    and is_linked.size == links.size
+    and links.all(link => link.fallback < links.size)
+  claim @is_linked[0]
+  claim every node, link in @links {
+    if @is_linked[node] {
+      is_right_link(@trie, node, link) and @is_linked[link.fallback]
+    }
+  }
 
 // Returns the size of the longest pattern that begins at each place, or 0 where none does.
 pub fn longest_matches(patterns: [List<u16>], text: [u16]) -> List<Size> {
   claim result.size == text.size
   claim every at, size in result { is_longest_match(patterns, size, text[at..]) }
 
-  matcher = Matcher.of(Trie.of(patterns))
+  var matcher = Matcher.of(Trie.of(patterns))
+  spec trie = matcher.trie
   var sizes = List<Size>.filled(text.size, 0), node: Size = 0
   for at, symbol in reverse text {
     invariant node < matcher.links.size
-    invariant is_longest_tail(matcher.trie, node, text[at..])
+    invariant identical(matcher.trie, trie) and matcher.is_linked[node]
+    invariant is_longest_tail(trie, node, text[at..])
     invariant every done in at..text.size { is_longest_match(patterns, sizes[done], text[done..]) }
 
     spec before = node
-    node = matcher.step(node, symbol)
-    proof step_sees_enough(matcher.trie, before, node, symbol, text[at + 1..])
+    node = matcher.advance(node, symbol)
+    proof step_sees_enough(trie, before, node, symbol, text[at + 1..])
     prove [symbol] + text[at + 1..] == text[at..]
-    prove is_linked(matcher.trie, node, matcher.links[node])
-    proof tail_has_longest_pattern(matcher.trie, node, matcher.links[node].longest, text[at..])
+    prove is_right_link(trie, node, matcher.links[node])
+    proof tail_has_longest_pattern(trie, node, matcher.links[node].longest, text[at..])
     prove is_longest_match(patterns, matcher.links[node].longest, text[at..])
     sizes[at] = matcher.links[node].longest
   }
@@ -44,70 +57,122 @@ pub spec fn is_longest_match(patterns: [List<u16>], size: Int, text: [u16]) -> B
 
 fn Matcher.of(take trie: Trie) -> Matcher {
   claim identical(result.trie, old trie)
-  claim every node, link in result.links { is_linked(result.trie, node, link) }
 
-  // A node's link is worked out from those of shorter tails.
-  order = trie.nodes.sorted_indexes((a, b) => a.size < b.size)
   links = List.filled(trie.nodes.size, Link { fallback: 0, longest: 0 })
-  var matcher = Matcher { trie, links }
-  for at, node in order {
-    invariant every done in order[..at] { is_linked(matcher.trie, done, matcher.links[done]) }
-
-    prove matcher.is_linked_below(matcher.trie.nodes[node].size)
-    matcher.links[node] = matcher.link_for(node)
-  }
-
-  matcher
+  var is_linked = List.filled(trie.nodes.size, false)
+  is_linked[0] = true
+  Matcher { trie, links, is_linked }
 }
 
-fn Matcher.link_for(self, node: Size) -> Link {
-  require node < @links.size
-  proved require @is_linked_below(@trie.nodes[node].size) and @links[0].longest == 0
-  claim result.fallback < @links.size
-  claim is_linked(@trie, node, result)
-  claim node != 0 or result.longest == 0
-
-  own = @trie.nodes[node]
-  fallback = if own.size > 1 { @step(@links[own.rest].fallback, own.first) } else { 0 }
-  prove if own.size > 1 { is_longest_tail(@trie, fallback, own.tail[..own.size - 1]) } by {
-    rest = @trie.nodes[own.rest].tail
-    step_sees_enough(@trie, @links[own.rest].fallback, fallback, own.first, rest[..rest.size - 1])
-    prove own.tail[..own.size - 1] == [own.first] + rest[..rest.size - 1]
-  }
-
-  Link { fallback, longest: if own.is_pattern { own.size } else { @links[fallback].longest } }
-}
-
-// Puts the symbol before a node's tail, and returns the longest tail that the result begins with.
-fn Matcher.step(self, from: Size, symbol: u16) -> Size {
+// Takes a step, and links the node that it reaches.
+fn Matcher.advance(edit self, from: Size, symbol: u16) -> Size {
   require from < @links.size
-  proved require @is_linked_below(@trie.nodes[from].size + 1)
-  spec text = [symbol] + @trie.nodes[from].tail
+  proved require @is_linked[from]
+  spec text = [symbol] + (old @trie).nodes[from].tail
 
   claim result < @links.size
+  claim identical(@trie, old @trie) and @is_linked[result]
   claim is_longest_tail(@trie, result, text)
+
+  // A node is linked after its fallback, so this first follows the fallbacks to one that's linked.
+  var unlinked = List<Size>(), step = @step(from, symbol)
+  spec first = step.node
+  for tries in 0..@links.size {
+    invariant step.parent < @links.size and step.node < @links.size
+    invariant every node in unlinked { node < @links.size }
+    invariant step.node == 0 or (@is_linked[step.parent] and is_child(@trie, step, symbol))
+    invariant @trie.nodes[step.node].tail.size + tries < @links.size
+    invariant first == (unlinked.first() else step.node)
+    invariant every at, node in unlinked {
+      is_fallback(@trie, node, unlinked.get(at + 1) else step.node)
+    }
+
+    if @is_linked[step.node] { break }
+    unlinked.push(step.node)
+    step = @fallback_of(step, symbol)
+  }
+
+  var reached = step.node
+  for at, node in reverse unlinked {
+    invariant reached < @links.size and @links.size == old @links.size
+    invariant identical(@trie, old @trie) and @is_linked[reached]
+    invariant reached == (unlinked.get(at) else step.node)
+
+    prove is_fallback(@trie, node, reached)
+    @link(node, fallback: reached)
+    reached = node
+  }
+
+  reached
+}
+
+fn Matcher.link(edit self, node: Size, fallback: Size) {
+  require node < @links.size, fallback < @links.size
+  proved require @is_linked[fallback] and is_fallback(@trie, node, fallback)
+  claim @links.size == old @links.size
+  claim identical(@trie, old @trie) and @is_linked[node]
+
+  longest = @trie.pattern_size(node) else @links[fallback].longest
+  prove is_right_link(@trie, fallback, @links[fallback])
+  prove is_longest_pattern(@trie, longest, @trie.nodes[node].tail)
+  @links[node] = Link { fallback, longest }
+  @is_linked[node] = true
+}
+
+// The node that a step reaches, and its parent. The root is its own parent.
+data Step { parent: Size, node: Size }
+
+// Returns the step that reaches the fallback of this one's node.
+fn Matcher.fallback_of(self, step: Step, symbol: u16) -> Step {
+  require step.parent < @links.size
+  proved require step.node < @links.size
+    and @is_linked[step.parent]
+    and is_child(@trie, step, symbol)
+  claim result.parent < @links.size and result.node < @links.size
+  claim result.node == 0 or (@is_linked[result.parent] and is_child(@trie, result, symbol))
+  claim is_fallback(@trie, step.node, result.node)
+
+  if step.parent == 0 { return Step { parent: 0, node: 0 } }
+  from = @links[step.parent].fallback
+  next = @step(from, symbol)
+  spec rest = @trie.nodes[step.parent].tail
+  prove is_right_link(@trie, step.parent, @links[step.parent])
+  proof step_sees_enough(@trie, from, next.node, symbol, rest[..rest.size - 1])
+  prove @trie.nodes[step.node].tail[..rest.size] == [symbol] + rest[..rest.size - 1]
+  next
+}
+
+// Puts the symbol before a node's tail, and finds the longest tail that the result begins with.
+fn Matcher.step(self, from: Size, symbol: u16) -> Step {
+  require from < @links.size
+  proved require @is_linked[from]
+  spec text = [symbol] + @trie.nodes[from].tail
+
+  claim result.parent < @links.size and result.node < @links.size
+  claim result.node == 0 or (@is_linked[result.parent] and is_child(@trie, result, symbol))
+  claim is_longest_tail(@trie, result.node, text)
 
   // Each fallback is shorter than the last, so this many are enough to reach the root.
   var node = from
-  for tries in 0..@trie.nodes[from].size {
+  for tries in 0..@links.size {
     invariant node < @links.size
-    invariant @trie.nodes[node].size + tries <= @trie.nodes[from].size
+    invariant @is_linked[node] and @trie.nodes[node].tail.size + tries < @links.size
     invariant @trie.nodes[node].tail.is_prefix_of(@trie.nodes[from].tail)
     invariant every other in @trie.nodes {
-      if other.tail.is_prefix_of(text) { other.size <= @trie.nodes[node].size + 1 }
+      if other.tail.is_prefix_of(text) { other.tail.size <= @trie.nodes[node].tail.size + 1 }
     }
 
     if node == 0 { break }
-    if @trie.child(node, symbol) is some(child) { return child }
-    prove is_linked(@trie, node, @links[node])
+    if @trie.child(node, symbol) is some(child) { return Step { parent: node, node: child } }
+    prove is_right_link(@trie, node, @links[node])
     prove every other in @trie.nodes {
-      if other.size > 0 and other.tail.is_prefix_of(text) {
-        other.size <= @trie.nodes[@links[node].fallback].size + 1
+      if other.tail.size > 0 and other.tail.is_prefix_of(text) {
+        other.tail.size <= @trie.nodes[@links[node].fallback].tail.size + 1
       }
     } by {
       own = @trie.nodes[node].tail
       prove other.tail != [symbol] + own
-      prove other.size <= own.size
+      prove other.tail.size <= own.size
       prove @trie.nodes[other.rest].tail == other.tail[1..]
       prove @trie.nodes[other.rest].tail.is_prefix_of(own[..own.size - 1])
     }
@@ -115,37 +180,43 @@ fn Matcher.step(self, from: Size, symbol: u16) -> Size {
     node = @links[node].fallback
   }
 
-  @trie.child(0, symbol) else 0
+  Step { parent: 0, node: @trie.child(0, symbol) else 0 }
+}
+
+spec fn is_child(trie: Trie, step: Step, symbol: u16) -> Bool {
+  step.parent < trie.nodes.size
+    and step.node < trie.nodes.size
+    and trie.nodes[step.node].tail == [symbol] + trie.nodes[step.parent].tail
+}
+
+spec fn is_fallback(trie: Trie, node: Int, fallback: Int) -> Bool {
+  if not 0 <= node < trie.nodes.size { return false }
+  tail = trie.nodes[node].tail
+  tail.size > 0 and is_longest_tail(trie, fallback, tail[..tail.size - 1])
 }
 
 spec fn is_longest_tail(trie: Trie, node: Int, text: [u16]) -> Bool {
   0 <= node < trie.nodes.size
     and trie.nodes[node].tail.is_prefix_of(text)
     and every other in trie.nodes {
-      not other.tail.is_prefix_of(text) or other.size <= trie.nodes[node].size
+      not other.tail.is_prefix_of(text) or other.tail.size <= trie.nodes[node].tail.size
     }
 }
 
 spec fn is_longest_pattern(trie: Trie, size: Int, text: [u16]) -> Bool {
   (size == 0 or any node in trie.nodes {
-    node.is_pattern and node.size == size and node.tail.is_prefix_of(text)
+    node.is_pattern and node.tail.size == size and node.tail.is_prefix_of(text)
   })
     and every node in trie.nodes {
-      if node.is_pattern and node.tail.is_prefix_of(text) { node.size <= size }
+      if node.is_pattern and node.tail.is_prefix_of(text) { node.tail.size <= size }
     }
 }
 
-spec fn is_linked(trie: Trie, node: Int, link: Link) -> Bool {
+spec fn is_right_link(trie: Trie, node: Int, link: Link) -> Bool {
   if not 0 <= node < trie.nodes.size { return false }
   tail = trie.nodes[node].tail
   is_longest_pattern(trie, link.longest, tail)
-    and (tail.size == 0 or is_longest_tail(trie, link.fallback, tail[..tail.size - 1]))
-}
-
-spec fn Matcher.is_linked_below(self, size: Int) -> Bool {
-  every node, link in @links {
-    @trie.nodes[node].size >= size or is_linked(@trie, node, link)
-  }
+    and (tail.size == 0 or is_fallback(trie, node, link.fallback))
 }
 
 // A step needs only the longest tail of the text, since a tail less its first symbol is a tail.

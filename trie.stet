@@ -1,12 +1,14 @@
 // Stores patterns from their last symbol backward. Each node stands for one tail, which is a run of
 // symbols that some pattern ends with. Node 0 is the root, and stands for the empty tail.
 
-// A node's tail is the symbol first, followed by the tail of the node rest.
+// A node's tail is the symbol first, followed by the tail of its parent, rest. There may be a node
+// for each byte of each key, so a build keeps only a few bytes of one.
 pub data Node {
   first: u16,
-  rest: Size,
-  size: Size,
   is_pattern: Bool = false,
+  is_after_parent: Bool,
+  has_branches: Bool = false,
+  rest: ProofOnly<Size>,
   tail: ProofOnly<List<u16>>,
 }
 
@@ -16,28 +18,37 @@ pub type Trie {
   // From a node and a symbol to their child. Most children come right after their parents in nodes.
   // Those are left out, which keeps this map no larger than the list of patterns.
   branches: Map<(Size, u16), Size>,
-} where nodes.size > 0 and nodes.all(node => node.rest < nodes.size)
-  claim @nodes[0].size == 0
-  claim every node in @nodes { node.tail.size == node.size }
+
+  pattern_sizes: Map<Size, Size>,  // from each node that's a pattern to its size
+} where nodes.size > 0
+  claim every at, node in @nodes { node.tail.size <= at }
   claim every at, node in @nodes {
-    at == 0 or node.tail == [node.first] + @nodes[node.rest].tail
+    not node.is_pattern or @pattern_sizes.get(at) == node.tail.size
+  }
+  claim every at, node in @nodes {
+    at == 0 or (node.rest < at and node.tail == [node.first] + @nodes[node.rest].tail)
   }
   claim every i, a in @nodes {
     every j, b in @nodes { i == j or a.tail != b.tail }
   }
 
+  claim every at, node in @nodes { at == 0 or node.is_after_parent == (at == node.rest + 1) }
   claim every at, node in @nodes {
-    at == 0 or at == node.rest + 1 or @branches.get((node.rest, node.first)) == at
+    at == 0
+      or node.is_after_parent
+      or (@nodes[node.rest].has_branches and @branches.get((node.rest, node.first)) == at)
   }
 
-  claim every _, child in @branches { child > 0 }
+  claim every edge, child in @branches {
+    0 < child < @nodes.size and @nodes[child].rest == edge.0 and @nodes[child].first == edge.1
+  }
 
 pub fn Trie.of(patterns: [List<u16>]) -> Trie {
   claim every node in result.nodes { not node.is_pattern or patterns.has(node.tail) }
   claim every pattern in patterns { result.has(pattern) }
 
-  root = Node { first: 0, rest: 0, size: 0, tail: proof_only([]) }
-  var trie = Trie { nodes: [root], branches: Map() }
+  root = Node { first: 0, is_after_parent: false, rest: proof_only(0), tail: proof_only([]) }
+  var trie = Trie { nodes: [root], branches: Map(), pattern_sizes: Map() }
   for pattern in patterns { trie.add(pattern) }
 
   trie
@@ -49,23 +60,33 @@ pub spec fn Trie.has(self, pattern: [u16]) -> Bool {
 
 // Returns the node whose tail is the symbol, followed by the parent's tail.
 pub fn Trie.child(self, parent: Size, symbol: u16) -> Size? {
-  proved require parent < @nodes.size
+  require parent < @nodes.size
   claim if result is some(child) { child < @nodes.size }
   claim match result {
     some(child) => @nodes[child].tail == [symbol] + @nodes[parent].tail
     none => every node in @nodes { node.tail != [symbol] + @nodes[parent].tail }
   }
 
-  if @is_child(parent + 1, parent, symbol) { return parent + 1 }
+  if @nodes.get(parent + 1) is some(next) and next.is_after_parent and next.first == symbol {
+    return parent + 1
+  }
+
+  if not @nodes[parent].has_branches { return none }
   child = try @branches.get((parent, symbol))
-  if @is_child(child, parent, symbol) { child } else { none }
+
+  // This always holds. Testing it spares each importer a guard, since `stet add` reads no claims.
+  if child < @nodes.size { child } else { none }
 }
 
-fn Trie.is_child(self, child: Int, parent: Size, symbol: u16) -> Bool {
-  child < @nodes.size
-    and @nodes.get(child) is some(node)
-    and node.rest == parent
-    and node.first == symbol
+// Returns the size of the node's tail, if that's a pattern.
+pub fn Trie.pattern_size(self, node: Size) -> Size? {
+  require node < @nodes.size
+  claim match result {
+    some(size) => @nodes[node].is_pattern and size == @nodes[node].tail.size
+    none => not @nodes[node].is_pattern
+  }
+
+  if @nodes[node].is_pattern { @pattern_sizes.get(node) } else { none }
 }
 
 fn Trie.add(edit self, pattern: [u16]) {
@@ -84,24 +105,38 @@ fn Trie.add(edit self, pattern: [u16]) {
   for at, symbol in reverse pattern {
     invariant @nodes[node].tail == pattern[at..]
 
-    node = @child(node, symbol) else @add_child(node, symbol, size: pattern.size - at)
+    node = @child(node, symbol) else @add_child(node, symbol)
   }
 
   @nodes[node].is_pattern = true
+  @pattern_sizes[node] = pattern.size
 }
 
-fn Trie.add_child(edit self, parent: Size, symbol: u16, size: Size) -> Size {
+fn Trie.add_child(edit self, parent: Size, symbol: u16) -> Size {
   require parent < @nodes.size
-  proved require size == @nodes[parent].size + 1
   proved require every node in @nodes { node.tail != [symbol] + @nodes[parent].tail }
   claim result < @nodes.size
   claim result == old @nodes.size and @nodes.size == result + 1
-  claim every at, node in old @nodes { identical(@nodes[at], node) }
+  claim every at, node in old @nodes {
+    @nodes[at].tail == node.tail and @nodes[at].is_pattern == node.is_pattern
+  }
+
   claim @nodes[result].tail == [symbol] + @nodes[parent].tail and not @nodes[result].is_pattern
 
   child = @nodes.size
+  is_after_parent = child == parent + 1
   spec tail = [symbol] + @nodes[parent].tail
-  if child != parent + 1 { @branches[(parent, symbol)] = child }
-  @nodes.push(Node { first: symbol, rest: parent, size, tail: proof_only(tail) })
+  if not is_after_parent {
+    @branches[(parent, symbol)] = child
+    @nodes[parent].has_branches = true
+  }
+
+  @nodes.push(Node {
+    first: symbol,
+    is_after_parent,
+    rest: proof_only(parent),
+    tail: proof_only(tail),
+  })
+
   child
 }
