@@ -255,3 +255,17 @@ test "a writer gets past the refusal by renaming the real citations by hand, as 
   expect update_manuscript(priced.replace("@1999", "@Anon1999"), renamed, after)
     == "In 1999 it cost $1999.50\n[@1999a; @Lee2019a]"
 }
+
+fn shared_key_refusal(before: Map<Text, Text>, after: Map<Text, Text>) -> SharedKey {
+  updated = update_manuscript("hi", before, after) catch SharedKey(problem) { return problem }
+  panic("the update should have been refused, and gave {updated}")
+}
+
+test "an update says which map has a shared key, and names the old one if both do" {
+  unique_keys = key_map([("a", "x"), ("b", "y")])
+  shared_keys = key_map([("a", "z"), ("b", "z")])
+  expect "{shared_key_refusal(unique_keys, shared_keys)}"
+    == "the works a and b both have the key z in the new map"
+  expect "{shared_key_refusal(shared_keys, each(unique_keys, shared_keys))}"
+    == "the works a and b both have the key z in the old map"
+}
