@@ -33,6 +33,7 @@ RepeatedId is Shown {
 }
 
 pub type SharedKey = register.SharedKey
+pub type WhichMap = register.WhichMap
 
 // new_key is none for a work that's no longer listed. Its old key may now belong to another work.
 pub data Change { id: Text, old_key: Text, new_key: Text? }

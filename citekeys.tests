@@ -100,6 +100,7 @@ test "a previous map in which two works share a key is refused" {
     key: "Lee2019",
     first_id: "ants",
     second_id: "bees",
+    in_map: none,
   }
 
   expect "{problem}" == "the works ants and bees both had the key Lee2019"

@@ -117,6 +117,15 @@ pub fn update_manuscript(
     register.is_shared(if register.are_unique(old_keys) { new_keys } else { old_keys }, problem)
   }
 
+  // Whoever looks in the map that the refusal names finds the shared key there.
+  claim if fails SharedKey(problem) {
+    match problem.in_map {
+      some(:old_map) => register.is_shared(old_keys, problem)
+      some(:new_map) => register.is_shared(new_keys, problem) and register.are_unique(old_keys)
+      none => false
+    }
+  }
+
   claim if are_valid {
     missing = without_keys(read_manuscript(manuscript, old_keys).citations, new_keys)
     if fails MissingKeys(problem) {

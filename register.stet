@@ -3,8 +3,11 @@
 import ./names
 import ./suffix
 
-// Two works have the same key in the previous map.
-pub data SharedKey { key: Text, first_id: Text, second_id: Text }
+// One of the two maps that an update is given.
+pub type WhichMap = old_map | new_map
+
+// Two works have the same key in a map. in_map is none if the call was only given one.
+pub data SharedKey { key: Text, first_id: Text, second_id: Text, in_map: WhichMap? = none }
 
 SharedKey is Shown {
   fn text(self) -> Text {
