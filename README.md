@@ -88,7 +88,7 @@ An update's two maps can be any number of assignments apart, or written by hand.
 
 | Failure | Why | What it holds |
 |-|-|-|
-| `SharedKey` | Two works share a key in the old map, or else in the new one. Reading refuses such a map too. | The key and two of its works |
+| `SharedKey` | Two works share a key in the old map, or else in the new one. Reading refuses such a map too. | The key, two of its works, and `in_map`, which is `:old_map` or `:new_map`. That's none when reading or an assignment refuses its one map. |
 | `MissingKeys` | A cited work has no key in the new map. Dropping a work that's never cited is fine. | Every such citation, in order |
 | `NumericKeys` | A citation would change, and its old key is only a number: digits 0 to 9, with or without one minus sign before them. Such a key is fine if it stays the same, or is never cited. | Every such citation, in order |
 | `Misread` | By the new map, the result wouldn't have exactly the replaced citations, as when a stray would become some work's key. | The first `line` of that result on which a citation would be gained, lost or changed |

@@ -113,9 +113,6 @@ pub fn update_manuscript(
   }
 
   claim (fails SharedKey(_)) == not are_valid
-  claim if fails SharedKey(problem) {
-    register.is_shared(if register.are_unique(old_keys) { new_keys } else { old_keys }, problem)
-  }
 
   // Whoever looks in the map that the refusal names finds the shared key there.
   claim if fails SharedKey(problem) {
@@ -159,8 +156,8 @@ pub fn update_manuscript(
     }
   }
 
-  old_holders = register.holders_of(old_keys)
-  new_holders = register.holders_of(new_keys)
+  old_holders = register.holders_of(old_keys, in_map: :old_map)
+  new_holders = register.holders_of(new_keys, in_map: :new_map)
   all_cited = find_cited(manuscript, old_keys, old_holders)
   prove all_cited.map(cited => cited.citation) == read_manuscript(manuscript, old_keys).citations
   (updated, replaced) = replace_citations(manuscript, all_cited, new_keys)

@@ -11,21 +11,29 @@ pub data SharedKey { key: Text, first_id: Text, second_id: Text, in_map: WhichMa
 
 SharedKey is Shown {
   fn text(self) -> Text {
-    "the works {@first_id} and {@second_id} both had the key {@key}"
+    works = "the works {@first_id} and {@second_id}"
+    match @in_map {
+      none => "{works} both had the key {@key}"
+      some(:old_map) => "{works} both have the key {@key} in the old map"
+      some(:new_map) => "{works} both have the key {@key} in the new map"
+    }
   }
 }
 
 // Returns the id of the work that has each key, byte for byte.
-pub fn holders_of(keys: Map<Text, Text>) -> Map<Str, Str> fails SharedKey {
+pub fn holders_of(keys: Map<Text, Text>, in_map: WhichMap? = none) -> Map<Str, Str>
+    fails SharedKey {
   claim fails == not are_unique(keys)
-  claim if fails SharedKey(problem) { is_shared(keys, problem) }
+  claim if fails SharedKey(problem) { is_shared(keys, problem) and problem.in_map == in_map }
   claim if succeeds { are_holders(result, keys) }
 
   var holders = Map<Str, Str>()
   for id, key in keys {
     invariant every held, holder in holders { keys.get(holder) == held and not _rest.has(holder) }
 
-    if holders.get(key) is some(first_id) { fail SharedKey { key, first_id, second_id: id } }
+    if holders.get(key) is some(first_id) {
+      fail SharedKey { key, first_id, second_id: id, in_map }
+    }
 
     holders[key] = id
   }

@@ -1,6 +1,6 @@
 // Compares reading and updating with a slow model, which follows the rules in NOTES.md word for
 // word.
-import citekeys { Citation, Misread, MissingKeys, NumericKeys, Reading, SharedKey, Stray }
+import citekeys { Citation, Misread, MissingKeys, NumericKeys, Reading, SharedKey, Stray, WhichMap }
 
 data Span { start: Int, spelling: Text, id: Text? }
 
@@ -77,15 +77,18 @@ fn is_number(key: Str) -> Bool {
 
 type Outcome =
   | updated(Text)
-  | shared_key(Text)
+  | shared_key(Text, WhichMap?)
   | missing(List<Citation>)
   | numeric(List<Citation>)
   | misread(Int)
 
 fn model_update(text: Str, old_keys: Map<Text, Text>, new_keys: Map<Text, Text>) -> Outcome {
-  for held in [old_keys.values(), new_keys.values()] {
+  for (held, in_map) in [
+    (old_keys.values(), WhichMap.old_map),
+    (new_keys.values(), WhichMap.new_map),
+  ] {
     for at, key in held {
-      if held[..at].has(key) { return :shared_key(key) }
+      if held[..at].has(key) { return :shared_key(key, in_map) }
     }
   }
 
@@ -114,7 +117,7 @@ fn model_update(text: Str, old_keys: Map<Text, Text>, new_keys: Map<Text, Text>)
 fn real_update(text: Str, old_keys: Map<Text, Text>, new_keys: Map<Text, Text>) -> Outcome {
   updated = citekeys.update_manuscript(text, old_keys, new_keys) catch problem {
     return match problem {
-      SharedKey(shared_key) => :shared_key(shared_key.key)
+      SharedKey(shared_key) => :shared_key(shared_key.key, shared_key.in_map)
       MissingKeys(missing) => :missing(missing.citations)
       NumericKeys(numeric) => :numeric(numeric.citations)
       Misread(misread) => :misread(misread.line)
@@ -151,7 +154,7 @@ fn text_of(pieces: [Piece]) -> Text { pieces.map(piece => piece.text).join("") }
 fn check(text: Str, old_keys: Map<Text, Text>, new_keys: Map<Text, Text>) {
   outcome = real_update(text, old_keys, new_keys)
   expect outcome == model_update(text, old_keys, new_keys)
-  if outcome is not :shared_key(_) {
+  if outcome is not :shared_key(_, _) {
     expect citekeys.read_manuscript(text, old_keys) == model_reading(text, old_keys)
   }
 }

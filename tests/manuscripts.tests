@@ -48,6 +48,7 @@ test "reading refuses a shared key, even an empty one" {
   expect read_manuscript("", key_map([("a", key), ("b", key)])) fails SharedKey {
     first_id: "a",
     second_id: "b",
+    in_map: none,
     ..,
   }
 }
@@ -268,4 +269,10 @@ test "an update says which map has a shared key, and names the old one if both d
     == "the works a and b both have the key z in the new map"
   expect "{shared_key_refusal(shared_keys, each(unique_keys, shared_keys))}"
     == "the works a and b both have the key z in the old map"
+
+  problem = SharedKey { key: "z", first_id: "a", second_id: "b" }
+  expect shared_key_refusal(unique_keys, shared_keys)
+    == SharedKey { ..problem, in_map: citekeys.WhichMap.new_map }
+  expect shared_key_refusal(shared_keys, unique_keys) == SharedKey { ..problem, in_map: :old_map }
+  expect shared_key_refusal(shared_keys, shared_keys) == SharedKey { ..problem, in_map: :old_map }
 }
