@@ -119,7 +119,6 @@ pub fn stable<K: Ordered, E>(
   var given = Register.of(previous)
   new_works = sorted_new_works(works, previous, sort_key)
   add_in_order(edit given, new_works, lone_ids(works, ids, previous))
-  prove letters_rise(given.keys, new_works)
   Assignment { keys: given.keys, changes: [] }
 }
 

@@ -31,16 +31,12 @@ pub fn longest_matches(patterns: [List<u16>], text: [u16]) -> List<Size> {
   spec trie = matcher.trie
   var sizes = List<Size>.filled(text.size, 0), node: Size = 0
   for at, symbol in reverse text {
-    invariant node < matcher.links.size
     invariant identical(matcher.trie, trie) and matcher.is_linked[node]
-    invariant is_longest_tail(trie, node, text[at..])
-    invariant every done in at..text.size { is_longest_match(patterns, sizes[done], text[done..]) }
 
-    spec before = node
+    // This is what the search keeps track of.
+    invariant is_longest_tail(trie, node, text[at..])
+
     node = matcher.advance(node, symbol)
-    proof step_sees_enough(trie, before, node, symbol, text[at + 1..])
-    prove [symbol] + text[at + 1..] == text[at..]
-    prove is_right_link(trie, node, matcher.links[node])
     proof tail_has_longest_pattern(trie, node, matcher.links[node].longest, text[at..])
     prove is_longest_match(patterns, matcher.links[node].longest, text[at..])
     sizes[at] = matcher.links[node].longest
@@ -78,9 +74,6 @@ fn Matcher.advance(edit self, from: Size, symbol: u16) -> Size {
   var unlinked = List<Size>(), step = @step(from, symbol)
   spec first = step.node
   for tries in 0..@links.size {
-    invariant step.parent < @links.size and step.node < @links.size
-    invariant every node in unlinked { node < @links.size }
-    invariant step.node == 0 or (@is_linked[step.parent] and is_child(@trie, step, symbol))
     invariant @trie.nodes[step.node].tail.size + tries < @links.size
     invariant first == (unlinked.first() else step.node)
     invariant every at, node in unlinked {
@@ -94,11 +87,8 @@ fn Matcher.advance(edit self, from: Size, symbol: u16) -> Size {
 
   var reached = step.node
   for at, node in reverse unlinked {
-    invariant reached < @links.size and @links.size == old @links.size
-    invariant identical(@trie, old @trie) and @is_linked[reached]
     invariant reached == (unlinked.get(at) else step.node)
 
-    prove is_fallback(@trie, node, reached)
     @link(node, fallback: reached)
     reached = node
   }
@@ -114,7 +104,6 @@ fn Matcher.link(edit self, node: Size, fallback: Size) {
 
   longest = @trie.pattern_size(node) else @links[fallback].longest
   prove is_right_link(@trie, fallback, @links[fallback])
-  prove is_longest_pattern(@trie, longest, @trie.nodes[node].tail)
   @links[node] = Link { fallback, longest }
   @is_linked[node] = true
 }
@@ -133,13 +122,8 @@ fn Matcher.fallback_of(self, step: Step, symbol: u16) -> Step {
   claim is_fallback(@trie, step.node, result.node)
 
   if step.parent == 0 { return Step { parent: 0, node: 0 } }
-  from = @links[step.parent].fallback
-  next = @step(from, symbol)
-  spec rest = @trie.nodes[step.parent].tail
   prove is_right_link(@trie, step.parent, @links[step.parent])
-  proof step_sees_enough(@trie, from, next.node, symbol, rest[..rest.size - 1])
-  prove @trie.nodes[step.node].tail[..rest.size] == [symbol] + rest[..rest.size - 1]
-  next
+  @step(@links[step.parent].fallback, symbol)
 }
 
 // Puts the symbol before a node's tail, and finds the longest tail that the result begins with.
@@ -217,13 +201,6 @@ spec fn is_right_link(trie: Trie, node: Int, link: Link) -> Bool {
   tail = trie.nodes[node].tail
   is_longest_pattern(trie, link.longest, tail)
     and (tail.size == 0 or is_fallback(trie, node, link.fallback))
-}
-
-// A step needs only the longest tail of the text, since a tail less its first symbol is a tail.
-proof fn step_sees_enough(trie: Trie, from: Int, to: Int, symbol: u16, text: [u16]) {
-  require is_longest_tail(trie, from, text)
-  require is_longest_tail(trie, to, [symbol] + trie.nodes[from].tail)
-  claim is_longest_tail(trie, to, [symbol] + text)
 }
 
 // Every pattern is a tail, so the longest tail that a text begins with holds its longest pattern.

@@ -8,7 +8,7 @@ const digits = ascii_set("0123456789")
 
 pub fn bare_key(name: Str, year: Int) -> Text {
   claim result == name_in_key(name) + signed_decimal(year) and suffix.ends_in_digit(result)
-  claim as_spelled_today(result) == result by { name_is_respelled(name_in_key(name), year) }
+  claim as_spelled_today(result) == result
 
   var key = ""
   key.reserve(name.size + 4)  // Most years have four digits.

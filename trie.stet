@@ -6,8 +6,8 @@
 pub data Node {
   first: u16,
   is_pattern: Bool = false,
-  is_after_parent: Bool,
-  has_branches: Bool = false,
+  is_after_parent: Bool,       // it's the next node after its parent
+  has_branches: Bool = false,  // it has a child that isn't
   rest: ProofOnly<Size>,
   tail: ProofOnly<List<u16>>,
 }
