@@ -80,7 +80,7 @@ After every assignment, even a stable one, call `update_manuscript` with the map
 3. **Check.** Call `read_manuscript`. Mend the strays, and decide whether to keep the works that are never cited.
 4. **Publish.** Call `fresh` for the final keys, update the manuscript, and save both.
 
-If an update is refused, don't save the new map. Keep the old one, mend what the refusal names, and assign and update again. After a revision the refusal is `Misread`, and its line has something that the new map would take for a citation. If that's a typo, correct it to a key of the old map. If you cited a new work early, take that citation out, and put it back once the new map is saved. If it's a plain year, give the nameless work of that year a name.
+If an update is refused, don't save the new map. Keep the old one, mend what the refusal names, and assign and update again. After a revision the refusal is `Misread`, and its line has something that the new map would read differently. If that's a typo, correct it to a key of the old map. If you cited a new work early, take that citation out, and put it back once the new map is saved. If it's a plain year, give the nameless work of that year a name.
 
 A manuscript is any text, whatever its markup. A *citation* is one of the map's keys, byte for byte, with no ASCII letter or digit right before or after it. A *stray* stands whole in the same way, but has the wrong suffix. It comes from a key that ends in a digit and any letters a to z, by changing, adding or dropping those letters, and it isn't itself a key of the map. Beside Lee2019a and Lee2019b, both Lee2019 and Lee2019d are strays. Reading goes from the start and takes the longest of either, so if "van Lee2019" is a key, it doesn't also cite Lee2019. Lines count from 1, and each line feed ends one.
 
@@ -95,7 +95,7 @@ An update's two maps can be any number of assignments apart, or written by hand.
 
 An update can't change a key that's only a number, such as the `1999` of a work with no name, since the text can't show whether `In 1999` or `$1999.50` cites it. To get past `NumericKeys`, choose a key that's in neither the text nor the old map, such as `Anon1999`. Write it by hand over each listed number that really is a citation, give it to that work in the old map, and update again. To avoid all this, give such a work a name before you first assign its key.
 
-Reading or updating takes a few seconds at most, and under 2 GB, with up to 10 MB of manuscript, before and after the update, and 200,000 keys of up to 300 bytes each. More or longer keys still work, in time that grows with their total size. Text that was made to be slow, with pieces of different keys at almost every byte, has taken up to 13 s to update.
+Reading or updating takes a few seconds at most, with up to 10 MB of manuscript, before and after the update, and 200,000 keys of up to 300 bytes each. More or longer keys still work, in time that grows with their total size. Text that was made to be slow, with pieces of different keys at almost every byte, has taken up to 13 s to update.
 
 The package knows nothing of markup, and gives no warning in these cases:
 - Reading counts a plain year or a price as a citation, if that number is a key.
@@ -110,7 +110,7 @@ The rules for `stable` and `fresh` are proved for the usual types of sort key, w
 - Every listed work gets a key, and no two works share one. Keys are compared byte for byte.
 - In stable mode, every work in the previous map keeps exactly its old key, and the list of changes is empty.
 - In stable mode, a new work never gets a key that a kept key would be in today's spelling. So beside a key that has a name as it was given, a year and a suffix, no new work gets that author, year and suffix, unless a hyphen in the name is taken for a minus sign.
-- A new key is the author's part, the year and a suffix, and no free letters are skipped. A key is free if no work's key would be that one in today's spelling. `bare_key` gives the same without the suffix.
+- A new key is the author's part, the year and a suffix, and no free letters are skipped. `bare_key` gives the same without the suffix. A key is free if no work's key would be that one in today's spelling.
 - The author's part has exactly the name's ASCII letters, its digits and its characters outside ASCII, in their order. A new key has no ASCII space, control character or punctuation, apart from a minus sign if its year is negative.
 - Within a group, the letters follow the sort key, ties follow the list, and NaNs go last. That's among all works in a fresh assignment, and among the new ones in stable mode.
 - In a fresh assignment, a work has no suffix exactly when it's alone in its group.
@@ -143,7 +143,7 @@ For another type, put a claim on your own function that calls the package, and `
 - The order of the letters for a `Bool`, a `u64`, a `Duration`, a list of floats and a record.
 - The order of the changes, which is that of the previous map.
 - Speed, with 200,000 works in one group, with a name of 10 MB, and with manuscripts of 10 MB and 200,000 keys. The keys are short, or of up to 300 bytes in several shapes, and a few are far longer.
-- The wording of the refusals' messages.
+- The wording of the refusals' messages, and that `in_map` is none outside an update.
 - That the example above prints what its comments say and refuses the typo, and that `stet add` warns of no guard or loop.
 
 The tests also compare both modes with a slow model, on generated histories of up to 40 works. Those have names with punctuation, additions, corrections, withdrawals, handwritten keys and lookups that fail. The model is also tried on every set of gaps among b, y, z, aa, ab and ac, on every pair from a list of handwritten keys, and beside every short key made from five pieces of text.
