@@ -1,5 +1,5 @@
 // Reads and updates manuscripts with 200,000 long keys. Machines differ in speed, so each call is
-// timed against an update with short keys, which takes about two seconds.
+// timed against an update with short keys, which takes a second or two.
 import citekeys { read_manuscript, update_manuscript }
 import random
 
