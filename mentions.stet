@@ -86,7 +86,7 @@ fn is_word_byte(text: [u8], at: Int) -> Bool {
   text.get(at) is some(byte) and (byte.is_letter() or byte.is_digit())
 }
 
-// These say what a mention is, in the words of NOTES.md, and share no code with the search above.
+// These say what a mention is, in the words of README.md, and share no code with the search above.
 
 // A place in a text of any size.
 pub spec data Span { start: Int, end: Int }

@@ -1,5 +1,5 @@
-// Compares reading and updating with a slow model, which follows the rules in NOTES.md word for
-// word.
+// Compares reading and updating with a slow model, which follows the rules in README.md word for
+// word, and those in NOTES.md about empty keys and lines.
 import citekeys { Citation, Misread, MissingKeys, NumericKeys, Reading, SharedKey, Stray, WhichMap }
 
 data Span { start: Int, spelling: Text, id: Text? }
