@@ -76,6 +76,17 @@ test "a sort key can be a borrowed title, a tuple or a float" {
   expect first_keys(works, work => if work.id == "ants" { 0.0 / 0.0 } else { 1.5 }) == expected
 }
 
+test "titles sort by their bytes" {
+  titles: List<Text> = ["Part 2", "eLife", "\u{c9}tudes", "Zebrafish", "Part 10"]
+  expect first_keys(titles.map(title => lee(title)), by_id) == key_map([
+    ("Part 10", "Lee2019a"),
+    ("Part 2", "Lee2019b"),
+    ("Zebrafish", "Lee2019c"),
+    ("eLife", "Lee2019d"),
+    ("\u{c9}tudes", "Lee2019e"),
+  ])
+}
+
 test "the changes list the keys that moved, and not those that stayed or are new" {
   previous = key_map([("bees", "Lee2019a"), ("ants", "Lee2019b"), ("moths", "Lee2019c")])
   expect fresh([lee("ants"), lee("bees"), lee("moths"), lee("wasps")], previous, by_id).changes == [

@@ -77,6 +77,31 @@ test "shorthand cites only its whole key, and a key in an address counts" {
     == [citation("bees", "Lee2019a", 1), citation("moths", "Ok2021", 2)]
 }
 
+test "a character outside ASCII never joins a word, so a key is read inside a longer name" {
+  expect read_manuscript("[@小林2020]", key_map([("x", "林2020")])).citations
+    == [citation("x", "林2020", 1)]
+}
+
+test "a suffix in another script, or set apart, leaves a citation of the bare key" {
+  keys = key_map([("x", "Иванов2020"), ("y", "Иванов2020a"), ("z", "Lee2019"), ("w", "Lee2019a")])
+  expect read_manuscript("Иванов2020\u{430} Lee2019*a*", keys) == Reading {
+    citations: [citation("x", "Иванов2020", 1), citation("z", "Lee2019", 1)],
+    strays: [],
+    uncited: ["y", "w"],
+  }
+}
+
+test "a mistyped name or year is neither a citation nor a stray" {
+  text = "VanderBerg2020a vanderBerg2020A vanderBerg2002a vanderBerg2020b"
+  expect read_manuscript(text, key_map([("x", "vanderBerg2020a")]))
+    == Reading { citations: [], strays: [stray("vanderBerg2020b", 1)], uncited: ["x"] }
+}
+
+test "the end of a name can be another work's key" {
+  expect read_manuscript("Smith-Jones2021", key_map([("x", "SmithJones2021"), ("y", "Jones2021")]))
+    == Reading { citations: [citation("y", "Jones2021", 1)], strays: [], uncited: ["x"] }
+}
+
 fn new_keys() -> Map<Text, Text> {
   key_map([
     ("ants", "Lee2019a"),
@@ -111,6 +136,21 @@ test "handwritten keys and empty manuscripts are updated" {
   expect update_manuscript("knuth, not knuths", before, key_map([("k", "Knuth1984")]))
     == "Knuth1984, not knuths"
   expect update_manuscript("", old_keys(), new_keys()) == ""
+}
+
+test "a key inside Chinese prose is updated" {
+  before = key_map([("x", "王明2020")])
+  after = key_map([("x", "王明2020b")])
+  expect update_manuscript("王明2020年加入本校", before, after) == "王明2020b年加入本校"
+}
+
+test "a key in a file name is updated, but not a letter in shorthand or a key after an escape" {
+  before = key_map([("x", "Lee2019a"), ("y", "Lee2019b")])
+  after = key_map([("x", "Lee2019b"), ("y", "Lee2019a")])
+  expect update_manuscript("[@Lee2019a,b] figures/Lee2019a.png", before, after)
+    == "[@Lee2019b,b] figures/Lee2019b.png"
+  expect update_manuscript(`See\nLee2019a and %20Lee2019a and Lee2019b`, before, after)
+    == `See\nLee2019a and %20Lee2019a and Lee2019a`
 }
 
 test "only a work that's cited needs a new key" {
@@ -248,6 +288,13 @@ test "a year with a letter is updated, and the plain year beside it isn't" {
   before = key_map([("x", "1999a"), ("y", "1999b")])
   after = key_map([("x", "1999b"), ("y", "1999a")])
   expect update_manuscript("In 1999 [@1999a]", before, after) == "In 1999 [@1999b]"
+}
+
+test "a key can become a number, unless that number is already in the text" {
+  before = key_map([("x", "1999a")])
+  after = key_map([("x", "1999")])
+  expect update_manuscript("[@1999a]", before, after) == "[@1999]"
+  expect update_manuscript("In 1999\n[@1999a]", before, after) fails Misread { line: 1 }
 }
 
 test "a writer gets past the refusal by renaming the real citations by hand, as README.md says" {

@@ -141,6 +141,12 @@ test "a hyphen right before a kept key's last digits is a minus sign" {
   expect new_key([work("z", "R-2", 19)], [("x", "R-2 19")]) == "R219a"
 }
 
+test "a handwritten Lee-2019a is of the year -2019, so only listing its work puts it in 2019" {
+  works = [work("x", "Lee", 2019), work("z", "Lee", 2019)]
+  expect new_key(works[1..], [("x", "Lee-2019a")]) == "Lee2019"
+  expect new_key(works, [("x", "Lee-2019a")]) == "Lee2019a"
+}
+
 test "two kept keys that now read alike aren't a shared key" {
   expect new_key([work("z", "O'Neil", 2018)], [("x", "O'Neil2018a"), ("y", "ONeil2018a")])
     == "ONeil2018b"
