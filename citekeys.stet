@@ -9,7 +9,7 @@ must be proved
 must only panic explicitly
 must terminate
 
-import ./mentions { Place, Span }
+import ./mentions { Offset, Span }
 import ./names
 import ./register { Register }
 import ./suffix

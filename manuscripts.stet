@@ -48,7 +48,7 @@ pub fn read_manuscript(manuscript: Str, keys: Map<Text, Text>) -> Reading fails 
       cited.has(id) == citations.any(citation => citation.id == id)
     }
 
-    prove mention.place.span() == spans[at]
+    prove mention.span == spans[at]
     if holders.get(mention.spelling) is some(id) {
       citations.push(Citation { id, key: mention.spelling, line: mention.line })
       cited.add(id)
@@ -144,14 +144,9 @@ pub fn update_manuscript(
   // The last refusal is only for a result that really would be misread, at that line first.
   claim if fails Misread(problem) {
     any updated: Text {
-      any after: List<Place> {
-        is_replaced(manuscript, old_keys, before, updated, new_keys, spans_of(after))
-          and is_first_misread_line(
-            problem.line,
-            updated,
-            spans_of(after),
-            citations_in(updated, new_keys),
-          )
+      any after: List<Span> {
+        is_replaced(manuscript, old_keys, before, updated, new_keys, after)
+          and is_first_misread_line(problem.line, updated, after, citations_in(updated, new_keys))
       }
     }
   }
@@ -161,69 +156,64 @@ pub fn update_manuscript(
   all_cited = find_cited(manuscript, old_keys, old_holders)
   prove all_cited.map(cited => cited.citation) == read_manuscript(manuscript, old_keys).citations
   (updated, replaced) = replace_citations(manuscript, all_cited, new_keys)
-  prove is_replaced(manuscript, old_keys, before, updated, new_keys, spans_of(replaced))
+  prove is_replaced(manuscript, old_keys, before, updated, new_keys, replaced)
   refuse_changed_numbers(all_cited, new_keys)
 
   // No two works share a new key, so a citation in the same place is of the same work.
-  found = find_cited(updated, new_keys, new_holders).map(cited => cited.place)
-  prove spans_of(found) == citations_in(updated, new_keys)
+  found = find_cited(updated, new_keys, new_holders).map(cited => cited.span)
+  prove found == citations_in(updated, new_keys)
   if first_difference(replaced, found) is some(at) {
-    prove is_first_misread_line(
-      mentions.line_at(updated, at),
-      updated,
-      spans_of(replaced),
-      spans_of(found),
-    )
+    prove is_first_misread_line(mentions.line_at(updated, at), updated, replaced, found)
     fail Misread { line: 1 + updated.bytes.first_items(at).count(byte => byte == '\n') }
   }
 
   updated
 }
 
-data Cited { place: Place, citation: Citation }
+data Cited { span: Span, citation: Citation }
 
 fn find_cited(manuscript: Str, keys: Map<Text, Text>, holders: Map<Str, Str>) -> List<Cited> {
   spec spans = citations_in(manuscript, keys)
 
   proved require register.are_holders(holders, keys)
-  claim result.map(cited => cited.place.span()) == spans
+  claim result.map(cited => cited.span) == spans
   claim lists_citations(result.map(cited => cited.citation), manuscript, keys, spans)
   claim every cited in result {
-    manuscript.is_boundary(cited.place.start) and manuscript.is_boundary(cited.place.end)
+    manuscript.is_boundary(cited.span.start) and manuscript.is_boundary(cited.span.end)
   }
 
   spec all_spans = mentions.mentions_in(manuscript, keys)
   var found = List<Cited>()
   for at, mention in mentions.find(manuscript, keys) {
-    invariant found.map(cited => cited.place.span())
+    invariant found.map(cited => cited.span)
       == all_spans[..at].filter(span => is_key_at(manuscript, keys, span))
     invariant every cited in found {
-      is_citation_at(cited.citation, manuscript, keys, cited.place.span())
-        and manuscript.is_boundary(cited.place.start)
-        and manuscript.is_boundary(cited.place.end)
+      is_citation_at(cited.citation, manuscript, keys, cited.span)
+        and manuscript.is_boundary(cited.span.start)
+        and manuscript.is_boundary(cited.span.end)
     }
 
-    prove mention.place.span() == all_spans[at]
+    prove mention.span == all_spans[at]
     id = holders.get(mention.spelling) else continue
     citation = Citation { id, key: mention.spelling, line: mention.line }
-    found.push(Cited { place: mention.place, citation })
+    found.push(Cited { span: mention.span, citation })
   }
 
   found
 }
 
-// Returns the new text, and the place of each new key in it.
+// Returns the new text, and the span of each new key in it.
 fn replace_citations(
   manuscript: Str,
   all_cited: [Cited],
   new_keys: Map<Text, Text>,
-) -> (Text, List<Place>) fails MissingKeys {
-  spec before = all_cited.map(cited => cited.place.span())
+) -> (Text, List<Span>) fails MissingKeys {
+  spec before = all_cited.map(cited => cited.span)
   spec keyless = without_keys(all_cited.map(cited => cited.citation), new_keys)
 
   proved require mentions.are_in_order(manuscript, before)
   proved require every cited in all_cited {
-    manuscript.is_boundary(cited.place.start) and manuscript.is_boundary(cited.place.end)
+    manuscript.is_boundary(cited.span.start) and manuscript.is_boundary(cited.span.end)
   }
 
   claim if fails MissingKeys(problem) {
@@ -232,32 +222,27 @@ fn replace_citations(
     keyless.size == 0
   }
 
-  claim if succeeds {
-    has_same_gaps(manuscript, before, result.0, spans_of(result.1))
-  }
+  claim if succeeds { has_same_gaps(manuscript, before, result.0, result.1) }
 
   claim if succeeds {
     every at, cited in all_cited {
-      new_keys.get(cited.citation.id) is some(key)
-        and is_written_at(result.0, key, result.1[at].span())
+      new_keys.get(cited.citation.id) is some(key) and is_written_at(result.0, key, result.1[at])
     }
   }
 
-  var updated = "", places = List<Place>(), missing = List<Citation>(), done = 0
+  var updated = "", spans = List<Span>(), missing = List<Citation>(), done = 0
   for at, cited in all_cited {
     invariant missing == without_keys(all_cited[..at].map(each => each.citation), new_keys)
-    invariant places.size == at and done == mentions.end_of(before[..at])
-    invariant updated.size == mentions.end_of(spans_of(places))
-    invariant mentions.are_in_order(updated, spans_of(places))
-    invariant every i in 0..at {
-      gap(updated, spans_of(places), i) == gap(manuscript, before, i)
-    }
+    invariant spans.size == at and done == mentions.end_of(before[..at])
+    invariant updated.size == mentions.end_of(spans)
+    invariant mentions.are_in_order(updated, spans)
+    invariant every i in 0..at { gap(updated, spans, i) == gap(manuscript, before, i) }
 
     invariant every i in 0..at {
-      is_written_at(updated, new_keys.get(all_cited[i].citation.id) else "", places[i].span())
+      is_written_at(updated, new_keys.get(all_cited[i].citation.id) else "", spans[i])
     }
 
-    updated.add(mentions.between(manuscript, done, cited.place.start))
+    updated.add(mentions.between(manuscript, done, cited.span.start))
     start = updated.size
     if new_keys.get(cited.citation.id) is some(key) {
       updated.add(key)
@@ -265,13 +250,13 @@ fn replace_citations(
       missing.push(cited.citation)
     }
 
-    places.push(Place { start, end: updated.size })
-    done = cited.place.end
+    spans.push(Span { start, end: updated.size })
+    done = cited.span.end
   }
 
   if not missing.is_empty() { fail MissingKeys { citations: missing } }
   updated.add(mentions.between(manuscript, done, manuscript.size))
-  (updated, places)
+  (updated, spans)
 }
 
 fn refuse_changed_numbers(all_cited: [Cited], new_keys: Map<Text, Text>) fails NumericKeys {
@@ -301,12 +286,12 @@ fn is_number(key: Str) -> Bool {
   not digits.is_empty() and digits.bytes.all(byte => byte.is_digit())
 }
 
-// Returns the start of the first place that's in only one of two lists, which are both in order.
-fn first_difference(a: [Place], b: [Place]) -> Size? {
-  proved require mentions.are_apart(spans_of(a)), mentions.are_apart(spans_of(b))
-  proved require every place in b { place.start < place.end }
+// Returns the start of the first span that's in only one of two lists, which are both in order.
+fn first_difference(a: [Span], b: [Span]) -> Offset? {
+  proved require mentions.are_apart(a), mentions.are_apart(b)
+  proved require every span in b { span.start < span.end }
   claim (result is none) == (a == b)
-  claim if result is some(start) { is_first_difference(start, spans_of(a), spans_of(b)) }
+  claim if result is some(start) { is_first_difference(start, a, b) }
 
   same = a.common_prefix(b).size
   match (a.get(same), b.get(same)) {
@@ -319,6 +304,7 @@ fn first_difference(a: [Place], b: [Place]) -> Size? {
 // The claims above are written in terms of these definitions, which are never compiled.
 
 spec fn citations_in(text: Str, keys: Map<Text, Text>) -> [Span] {
+  require text.size <= Int.max_value()
   claim mentions.are_in_order(text, result)
   claim every span in result { span.start < span.end }
 
@@ -326,6 +312,8 @@ spec fn citations_in(text: Str, keys: Map<Text, Text>) -> [Span] {
 }
 
 spec fn strays_in(text: Str, keys: Map<Text, Text>) -> [Span] {
+  require text.size <= Int.max_value()
+
   mentions.mentions_in(text, keys).filter(span => not is_key_at(text, keys, span))
 }
 
@@ -375,8 +363,6 @@ pub spec fn is_only_a_number(key: [u8]) -> Bool {
   suffix.ends_in_digit(key)
     and every at, byte in key { '0' <= byte <= '9' or (at == 0 and byte == '-') }
 }
-
-spec fn spans_of(places: [Place]) -> [Span] { places.map(place => place.span()) }
 
 // The two texts differ only in these spans, and each pair holds one work's old key and its new one.
 spec fn is_replaced(

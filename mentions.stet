@@ -5,14 +5,17 @@ part proofs/mentions
 import ./matcher
 import ./suffix
 
-// start and end are offsets in bytes.
-pub data Place { start: Size, end: Int }
+// A place in a text, counted in bytes.
+pub type Offset = Int where it >= 0
 
-pub data Mention { place: Place, spelling: Str, line: Int }
+// The bytes from start up to end.
+pub data Span { start: Offset, end: Offset }
+
+pub data Mention { span: Span, spelling: Str, line: Int }
 
 // Reads from the start, takes the longest mention that begins at each place, and goes on after it.
 pub fn find(text: Str, keys: Map<Text, Text>) -> List<Mention> {
-  claim result.map(mention => mention.place.span()) == mentions_in(text, keys)
+  claim result.map(mention => mention.span) == mentions_in(text, keys)
   claim every mention in result { is_described(text, mention) }
 
   patterns = patterns_for(keys)
@@ -21,7 +24,7 @@ pub fn find(text: Str, keys: Map<Text, Text>) -> List<Mention> {
 
   var found = List<Mention>(), next = 0, line = 1
   for start, size in sizes {
-    invariant found.map(mention => mention.place.span()) == mentions_before(text, keys, start)
+    invariant found.map(mention => mention.span) == mentions_before(text, keys, start)
     invariant every mention in found { is_described(text, mention) }
     invariant next == end_of(mentions_before(text, keys, start))
     invariant line == line_at(text, start)
@@ -30,7 +33,7 @@ pub fn find(text: Str, keys: Map<Text, Text>) -> List<Mention> {
     if start >= next and size > 0 and not is_word_byte(text, start - 1) {
       end = end_of_suffix(text, start + size)
       proof mention_is_between_characters(text, keys, start, end)
-      found.push(Mention { place: Place { start, end }, spelling: between(text, start, end), line })
+      found.push(Mention { span: Span { start, end }, spelling: between(text, start, end), line })
       next = end
     }
 
@@ -76,7 +79,7 @@ fn marked(text: [u8]) -> List<u16> {
 }
 
 // Steps over the letters a to z, if they follow a digit.
-fn end_of_suffix(text: [u8], at: Int) -> Int {
+fn end_of_suffix(text: [u8], at: Offset) -> Offset {
   claim result == suffix_end(text, at)
 
   if 0 < at <= text.size and text[at - 1].is_digit() { text.skip(at, suffix.lowercase) } else { at }
@@ -88,12 +91,9 @@ fn is_word_byte(text: [u8], at: Int) -> Bool {
 
 // These say what a mention is, in the words of README.md, and share no code with the search above.
 
-// A place in a text of any size.
-pub spec data Span { start: Int, end: Int }
-
-pub spec fn Place.span(self) -> Span { Span { start: @start, end: @end } }
-
+// A proof's texts can be of any size, so this asks for one whose offsets fit, as any real one's do.
 pub spec fn mentions_in(text: Str, keys: Map<Text, Text>) -> [Span] {
+  require text.size <= Int.max_value()
   claim are_in_order(text, result)
 
   mentions_before(text, keys, text.size)
@@ -101,7 +101,7 @@ pub spec fn mentions_in(text: Str, keys: Map<Text, Text>) -> [Span] {
 
 // The mentions that begin before an offset.
 spec fn mentions_before(text: Str, keys: Map<Text, Text>, offset: Int) -> [Span] {
-  require offset <= text.size
+  require offset <= text.size <= Int.max_value()
   claim are_in_order(text, result)
 
   if offset <= 0 { return [] }
@@ -168,7 +168,7 @@ pub spec fn are_apart(spans: [Span]) -> Bool {
 }
 
 pub spec fn is_described(text: Str, mention: Mention) -> Bool {
-  Span { start, end } = mention.place.span()
+  Span { start, end } = mention.span
   start < end
     and text.is_boundary(start)
     and text.is_boundary(end)
