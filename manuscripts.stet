@@ -30,34 +30,52 @@ pub fn read_manuscript(manuscript: Str, keys: Map<Text, Text>) -> Reading fails 
   }
 
   holders = register.holders_of(keys)
-  var citations = List<Citation>(), strays = List<Stray>(), cited = Set<Text>()
-  spec spans = mentions.mentions_in(manuscript, keys)
-  for at, mention in mentions.find(manuscript, keys) {
-    invariant lists_citations(
-      citations,
-      manuscript,
-      keys,
-      spans[..at].filter(span => is_key_at(manuscript, keys, span)),
-    )
-    invariant lists_strays(
-      strays,
-      manuscript,
-      spans[..at].filter(span => not is_key_at(manuscript, keys, span)),
-    )
-    invariant every id: Text {
-      cited.has(id) == citations.any(citation => citation.id == id)
+  Scan { citations, strays, cited_ids, .. } = scan(manuscript, keys, holders, in_full: true)
+  Reading { citations, strays, uncited: keys.keys().filter(id => not cited_ids.has(id)) }
+}
+
+// The lists are in the text's order, and spans says where each citation is.
+data Scan {
+  citations: List<Citation>,
+  spans: List<Span>,
+  strays: List<Stray>,
+  cited_ids: Set<Text>,
+} where spans.size == citations.size
+
+// Tells a text's citations from its strays. An update has no use for strays or cited_ids, which
+// take time to collect, so they're left empty unless the scan is in full.
+fn scan(text: Str, keys: Map<Text, Text>, holders: Map<Str, Str>, in_full: Bool = false) -> Scan {
+  proved require register.are_holders(holders, keys)
+  claim result.spans == citations_in(text, keys) and are_whole_characters(text, result.spans)
+  claim lists_citations(result.citations, text, keys, citations_in(text, keys))
+  claim if in_full {
+    lists_strays(result.strays, text, strays_in(text, keys))
+      and are_ids_of(result.cited_ids, result.citations)
+  }
+
+  spec all_spans = mentions.mentions_in(text, keys)
+  var citations = List<Citation>(), spans = List<Span>()
+  var strays = List<Stray>(), cited_ids = Set<Text>()
+  for at, mention in mentions.find(text, keys) {
+    invariant spans == all_spans[..at].filter(span => is_key_at(text, keys, span))
+    invariant are_whole_characters(text, spans) and lists_citations(citations, text, keys, spans)
+    invariant if in_full {
+      lists_strays(strays, text, all_spans[..at].filter(span => not is_key_at(text, keys, span)))
+        and are_ids_of(cited_ids, citations)
     }
 
-    prove mention.span == spans[at]
-    if holders.get(mention.spelling) is some(id) {
-      citations.push(Citation { id, key: mention.spelling, line: mention.line })
-      cited.add(id)
-    } else {
-      strays.push(Stray { spelling: mention.spelling, line: mention.line })
+    prove mention.span == all_spans[at]
+    spelling = mentions.between(text, mention.span.start, mention.span.end)
+    if holders.get(spelling) is some(id) {
+      citations.push(Citation { id, key: spelling, line: mention.line })
+      spans.push(mention.span)
+      if in_full { cited_ids.add(id) }
+    } else if in_full {
+      strays.push(Stray { spelling, line: mention.line })
     }
   }
 
-  Reading { citations, strays, uncited: keys.keys().filter(id => not cited.has(id)) }
+  Scan { citations, spans, strays, cited_ids }
 }
 
 // Every citation of a work that has no key in the new map, in the manuscript's order.
@@ -153,14 +171,14 @@ pub fn update_manuscript(
 
   old_holders = register.holders_of(old_keys, in_map: :old_map)
   new_holders = register.holders_of(new_keys, in_map: :new_map)
-  all_cited = find_cited(manuscript, old_keys, old_holders)
-  prove all_cited.map(cited => cited.citation) == read_manuscript(manuscript, old_keys).citations
-  (updated, replaced) = replace_citations(manuscript, all_cited, new_keys)
+  cited = scan(manuscript, old_keys, old_holders)
+  prove cited.citations == read_manuscript(manuscript, old_keys).citations
+  (updated, replaced) = replace_citations(manuscript, cited, new_keys)
   prove is_replaced(manuscript, old_keys, before, updated, new_keys, replaced)
-  refuse_changed_numbers(all_cited, new_keys)
+  refuse_changed_numbers(cited.citations, new_keys)
 
   // No two works share a new key, so a citation in the same place is of the same work.
-  found = find_cited(updated, new_keys, new_holders).map(cited => cited.span)
+  found = scan(updated, new_keys, new_holders).spans
   prove found == citations_in(updated, new_keys)
   if first_difference(replaced, found) is some(at) {
     prove is_first_misread_line(mentions.line_at(updated, at), updated, replaced, found)
@@ -170,51 +188,14 @@ pub fn update_manuscript(
   updated
 }
 
-data Cited { span: Span, citation: Citation }
-
-fn find_cited(manuscript: Str, keys: Map<Text, Text>, holders: Map<Str, Str>) -> List<Cited> {
-  spec spans = citations_in(manuscript, keys)
-
-  proved require register.are_holders(holders, keys)
-  claim result.map(cited => cited.span) == spans
-  claim lists_citations(result.map(cited => cited.citation), manuscript, keys, spans)
-  claim every cited in result {
-    manuscript.is_boundary(cited.span.start) and manuscript.is_boundary(cited.span.end)
-  }
-
-  spec all_spans = mentions.mentions_in(manuscript, keys)
-  var found = List<Cited>()
-  for at, mention in mentions.find(manuscript, keys) {
-    invariant found.map(cited => cited.span)
-      == all_spans[..at].filter(span => is_key_at(manuscript, keys, span))
-    invariant every cited in found {
-      is_citation_at(cited.citation, manuscript, keys, cited.span)
-        and manuscript.is_boundary(cited.span.start)
-        and manuscript.is_boundary(cited.span.end)
-    }
-
-    prove mention.span == all_spans[at]
-    id = holders.get(mention.spelling) else continue
-    citation = Citation { id, key: mention.spelling, line: mention.line }
-    found.push(Cited { span: mention.span, citation })
-  }
-
-  found
-}
-
 // Returns the new text, and the span of each new key in it.
-fn replace_citations(
-  manuscript: Str,
-  all_cited: [Cited],
-  new_keys: Map<Text, Text>,
-) -> (Text, List<Span>) fails MissingKeys {
-  spec before = all_cited.map(cited => cited.span)
-  spec keyless = without_keys(all_cited.map(cited => cited.citation), new_keys)
+fn replace_citations(manuscript: Str, cited: Scan, new_keys: Map<Text, Text>) -> (Text, List<Span>)
+    fails MissingKeys {
+  spec before = cited.spans
+  spec keyless = without_keys(cited.citations, new_keys)
 
   proved require mentions.are_in_order(manuscript, before)
-  proved require every cited in all_cited {
-    manuscript.is_boundary(cited.span.start) and manuscript.is_boundary(cited.span.end)
-  }
+  proved require are_whole_characters(manuscript, before)
 
   claim if fails MissingKeys(problem) {
     keyless.size > 0 and problem.citations == keyless
@@ -225,33 +206,29 @@ fn replace_citations(
   claim if succeeds { has_same_gaps(manuscript, before, result.0, result.1) }
 
   claim if succeeds {
-    every at, cited in all_cited {
-      new_keys.get(cited.citation.id) is some(key) and is_written_at(result.0, key, result.1[at])
+    every at, citation in cited.citations {
+      new_keys.get(citation.id) is some(key) and is_written_at(result.0, key, result.1[at])
     }
   }
 
   var updated = "", spans = List<Span>(), missing = List<Citation>(), done = 0
-  for at, cited in all_cited {
-    invariant missing == without_keys(all_cited[..at].map(each => each.citation), new_keys)
+  for at, citation in cited.citations {
+    invariant missing == without_keys(cited.citations[..at], new_keys)
     invariant spans.size == at and done == mentions.end_of(before[..at])
     invariant updated.size == mentions.end_of(spans)
     invariant mentions.are_in_order(updated, spans)
     invariant every i in 0..at { gap(updated, spans, i) == gap(manuscript, before, i) }
 
     invariant every i in 0..at {
-      is_written_at(updated, new_keys.get(all_cited[i].citation.id) else "", spans[i])
+      is_written_at(updated, new_keys.get(cited.citations[i].id) else "", spans[i])
     }
 
-    updated.add(mentions.between(manuscript, done, cited.span.start))
+    updated.add(mentions.between(manuscript, done, cited.spans[at].start))
     start = updated.size
-    if new_keys.get(cited.citation.id) is some(key) {
-      updated.add(key)
-    } else {
-      missing.push(cited.citation)
-    }
+    if new_keys.get(citation.id) is some(key) { updated.add(key) } else { missing.push(citation) }
 
     spans.push(Span { start, end: updated.size })
-    done = cited.span.end
+    done = cited.spans[at].end
   }
 
   if not missing.is_empty() { fail MissingKeys { citations: missing } }
@@ -259,8 +236,8 @@ fn replace_citations(
   (updated, spans)
 }
 
-fn refuse_changed_numbers(all_cited: [Cited], new_keys: Map<Text, Text>) fails NumericKeys {
-  spec numbers = changed_numbers(all_cited.map(cited => cited.citation), new_keys)
+fn refuse_changed_numbers(citations: [Citation], new_keys: Map<Text, Text>) fails NumericKeys {
+  spec numbers = changed_numbers(citations, new_keys)
 
   claim if fails NumericKeys(problem) {
     numbers.size > 0 and problem.citations == numbers
@@ -268,15 +245,8 @@ fn refuse_changed_numbers(all_cited: [Cited], new_keys: Map<Text, Text>) fails N
     numbers.size == 0
   }
 
-  var citations = List<Citation>()
-  for at, cited in all_cited {
-    invariant citations == changed_numbers(all_cited[..at].map(each => each.citation), new_keys)
-
-    Citation { id, key, .. } = cited.citation
-    if is_number(key) and new_keys.get(id) != key { citations.push(cited.citation) }
-  }
-
-  if not citations.is_empty() { fail NumericKeys { citations } }
+  changed = citations.filter(cited => is_number(cited.key) and new_keys.get(cited.id) != cited.key)
+  if not changed.is_empty() { fail NumericKeys { citations: changed } }
 }
 
 fn is_number(key: Str) -> Bool {
@@ -325,6 +295,10 @@ spec fn is_written_at(text: [u8], spelling: [u8], span: Span) -> Bool {
   0 <= span.start <= span.end <= text.size and text[span.start..span.end] == spelling
 }
 
+spec fn are_whole_characters(text: Str, spans: [Span]) -> Bool {
+  every span in spans { text.is_boundary(span.start) and text.is_boundary(span.end) }
+}
+
 spec fn is_citation_at(citation: Citation, text: Str, keys: Map<Text, Text>, span: Span) -> Bool {
   keys.get(citation.id) == citation.key
     and is_written_at(text, citation.key, span)
@@ -346,6 +320,10 @@ spec fn lists_strays(strays: [Stray], text: Str, spans: [Span]) -> Bool {
     is_written_at(text, stray.spelling, spans[at])
       and stray.line == mentions.line_at(text, spans[at].start)
   }
+}
+
+spec fn are_ids_of(ids: Set<Text>, citations: [Citation]) -> Bool {
+  every id: Text { ids.has(id) == citations.any(citation => citation.id == id) }
 }
 
 spec fn without_keys(citations: [Citation], keys: Map<Text, Text>) -> [Citation] {

@@ -11,7 +11,7 @@ pub type Offset = Int where it >= 0
 // The bytes from start up to end.
 pub data Span { start: Offset, end: Offset }
 
-pub data Mention { span: Span, spelling: Str, line: Int }
+pub data Mention { span: Span, line: Int }
 
 // Reads from the start, takes the longest mention that begins at each place, and goes on after it.
 pub fn find(text: Str, keys: Map<Text, Text>) -> List<Mention> {
@@ -33,7 +33,7 @@ pub fn find(text: Str, keys: Map<Text, Text>) -> List<Mention> {
     if start >= next and size > 0 and not is_word_byte(text, start - 1) {
       end = end_of_suffix(text, start + size)
       proof mention_is_between_characters(text, keys, start, end)
-      found.push(Mention { span: Span { start, end }, spelling: between(text, start, end), line })
+      found.push(Mention { span: Span { start, end }, line })
       next = end
     }
 
@@ -172,6 +172,5 @@ pub spec fn is_described(text: Str, mention: Mention) -> Bool {
   start < end
     and text.is_boundary(start)
     and text.is_boundary(end)
-    and mention.spelling == text.bytes[start..end]
     and mention.line == line_at(text, start)
 }
