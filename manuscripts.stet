@@ -169,33 +169,56 @@ pub fn update_manuscript(
     }
   }
 
+  // The refusals come in their order, and only the last one needs the new text.
   old_holders = register.holders_of(old_keys, in_map: :old_map)
   new_holders = register.holders_of(new_keys, in_map: :new_map)
   cited = scan(manuscript, old_keys, old_holders)
   prove cited.citations == read_manuscript(manuscript, old_keys).citations
-  (updated, replaced) = replace_citations(manuscript, cited, new_keys)
-  prove is_replaced(manuscript, old_keys, before, updated, new_keys, replaced)
+  replacements = look_up_new_keys(cited, new_keys)
   refuse_changed_numbers(cited.citations, new_keys)
 
-  // No two works share a new key, so a citation in the same place is of the same work.
-  found = scan(updated, new_keys, new_holders).spans
-  prove found == citations_in(updated, new_keys)
-  if first_difference(replaced, found) is some(at) {
-    prove is_first_misread_line(mentions.line_at(updated, at), updated, replaced, found)
-    fail Misread { line: 1 + updated.bytes.first_items(at).count(byte => byte == '\n') }
-  }
-
+  (updated, replaced) = splice(manuscript, replacements)
+  prove is_replaced(manuscript, old_keys, before, updated, new_keys, replaced)
+  refuse_misreading(updated, replaced, new_keys, new_holders)
   updated
 }
 
-// Returns the new text, and the span of each new key in it.
-fn replace_citations(manuscript: Str, cited: Scan, new_keys: Map<Text, Text>) -> (Text, List<Span>)
-    fails MissingKeys {
-  spec before = cited.spans
-  spec keyless = without_keys(cited.citations, new_keys)
+// What to write in place of a span.
+data Replacement { span: Span, text: Str }
 
-  proved require mentions.are_in_order(manuscript, before)
-  proved require are_whole_characters(manuscript, before)
+// Returns the new text, and the span of each replacement in it.
+fn splice(text: Str, replacements: [Replacement]) -> (Text, List<Span>) {
+  spec before = replacements.map(replacement => replacement.span)
+
+  proved require mentions.are_in_order(text, before), are_whole_characters(text, before)
+  claim has_same_gaps(text, before, result.0, result.1)
+  claim every at, replacement in replacements {
+    is_written_at(result.0, replacement.text, result.1[at])
+  }
+
+  var spliced = "", spans = List<Span>(), done = 0
+  spans.reserve(replacements.size)
+  for at, replacement in replacements {
+    invariant spans.size == at and done == mentions.end_of(before[..at])
+    invariant spliced.size == mentions.end_of(spans)
+    invariant mentions.are_in_order(spliced, spans)
+    invariant every i in 0..at { gap(spliced, spans, i) == gap(text, before, i) }
+    invariant every i in 0..at { is_written_at(spliced, replacements[i].text, spans[i]) }
+
+    spliced.add(mentions.between(text, done, replacement.span.start))
+    start = spliced.size
+    spliced.add(replacement.text)
+    spans.push(Span { start, end: spliced.size })
+    done = replacement.span.end
+  }
+
+  spliced.add(mentions.between(text, done, text.size))
+  (spliced, spans)
+}
+
+// Pairs each citation's span with its work's new key.
+fn look_up_new_keys(cited: Scan, new_keys: Map<Text, Text>) -> List<Replacement> fails MissingKeys {
+  spec keyless = without_keys(cited.citations, new_keys)
 
   claim if fails MissingKeys(problem) {
     keyless.size > 0 and problem.citations == keyless
@@ -203,37 +226,30 @@ fn replace_citations(manuscript: Str, cited: Scan, new_keys: Map<Text, Text>) ->
     keyless.size == 0
   }
 
-  claim if succeeds { has_same_gaps(manuscript, before, result.0, result.1) }
-
   claim if succeeds {
-    every at, citation in cited.citations {
-      new_keys.get(citation.id) is some(key) and is_written_at(result.0, key, result.1[at])
-    }
+    result.map(replacement => replacement.span) == cited.spans
+      and every at, citation in cited.citations { new_keys.get(citation.id) == result[at].text }
   }
 
-  var updated = "", spans = List<Span>(), missing = List<Citation>(), done = 0
+  var replacements = List<Replacement>(), missing = List<Citation>()
+  replacements.reserve(cited.citations.size)
   for at, citation in cited.citations {
     invariant missing == without_keys(cited.citations[..at], new_keys)
-    invariant spans.size == at and done == mentions.end_of(before[..at])
-    invariant updated.size == mentions.end_of(spans)
-    invariant mentions.are_in_order(updated, spans)
-    invariant every i in 0..at { gap(updated, spans, i) == gap(manuscript, before, i) }
-
-    invariant every i in 0..at {
-      is_written_at(updated, new_keys.get(cited.citations[i].id) else "", spans[i])
+    invariant if missing.is_empty() {
+      replacements.size == at and every i, replacement in replacements {
+        replacement.span == cited.spans[i]
+          and new_keys.get(cited.citations[i].id) == replacement.text
+      }
     }
 
-    updated.add(mentions.between(manuscript, done, cited.spans[at].start))
-    start = updated.size
-    if new_keys.get(citation.id) is some(key) { updated.add(key) } else { missing.push(citation) }
-
-    spans.push(Span { start, end: updated.size })
-    done = cited.spans[at].end
+    match new_keys.get(citation.id) {
+      some(key) => replacements.push(Replacement { span: cited.spans[at], text: key })
+      none => missing.push(citation)
+    }
   }
 
   if not missing.is_empty() { fail MissingKeys { citations: missing } }
-  updated.add(mentions.between(manuscript, done, manuscript.size))
-  (updated, spans)
+  replacements
 }
 
 fn refuse_changed_numbers(citations: [Citation], new_keys: Map<Text, Text>) fails NumericKeys {
@@ -254,6 +270,27 @@ fn is_number(key: Str) -> Bool {
 
   digits = key.trim_prefix("-")
   not digits.is_empty() and digits.bytes.all(byte => byte.is_digit())
+}
+
+// Reads the updated text again, to see that its citations are just those that were written. No two
+// works share a new key, so a citation in the same place is of the same work.
+fn refuse_misreading(
+  updated: Str,
+  written: [Span],
+  new_keys: Map<Text, Text>,
+  new_holders: Map<Str, Str>,
+) fails Misread {
+  spec found = citations_in(updated, new_keys)
+
+  proved require register.are_holders(new_holders, new_keys),
+    mentions.are_in_order(updated, written)
+  claim succeeds == (written == found)
+  claim if fails Misread(problem) { is_first_misread_line(problem.line, updated, written, found) }
+
+  if first_difference(written, scan(updated, new_keys, new_holders).spans) is some(at) {
+    prove is_first_misread_line(mentions.line_at(updated, at), updated, written, found)
+    fail Misread { line: 1 + updated.bytes.first_items(at).count(byte => byte == '\n') }
+  }
 }
 
 // Returns the start of the first span that's in only one of two lists, which are both in order.
