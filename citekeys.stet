@@ -9,10 +9,11 @@ must be proved
 must only panic explicitly
 must terminate
 
-import ./mentions { Offset, Span }
+import ./mentions
 import ./names
 import ./register { Register }
 import ./suffix
+import ./text_spans { Replacement, Span, are_in_order, is_written_at }
 
 // The id is the caller's own name for a work, and has to stay the same from one assignment to the
 // next.

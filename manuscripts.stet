@@ -46,7 +46,8 @@ data Scan {
 // take time to collect, so they're left empty unless the scan is in full.
 fn scan(text: Str, keys: Map<Text, Text>, holders: Map<Str, Str>, in_full: Bool = false) -> Scan {
   proved require register.are_holders(holders, keys)
-  claim result.spans == citations_in(text, keys) and are_whole_characters(text, result.spans)
+  claim result.spans == citations_in(text, keys)
+    and text_spans.are_whole_characters(text, result.spans)
   claim lists_citations(result.citations, text, keys, citations_in(text, keys))
   claim if in_full {
     lists_strays(result.strays, text, strays_in(text, keys))
@@ -58,14 +59,15 @@ fn scan(text: Str, keys: Map<Text, Text>, holders: Map<Str, Str>, in_full: Bool 
   var strays = List<Stray>(), cited_ids = Set<Text>()
   for at, mention in mentions.find(text, keys) {
     invariant spans == all_spans[..at].filter(span => is_key_at(text, keys, span))
-    invariant are_whole_characters(text, spans) and lists_citations(citations, text, keys, spans)
+    invariant text_spans.are_whole_characters(text, spans)
+      and lists_citations(citations, text, keys, spans)
     invariant if in_full {
       lists_strays(strays, text, all_spans[..at].filter(span => not is_key_at(text, keys, span)))
         and are_ids_of(cited_ids, citations)
     }
 
     prove mention.span == all_spans[at]
-    spelling = mentions.between(text, mention.span.start, mention.span.end)
+    spelling = text_spans.between(text, mention.span.start, mention.span.end)
     if holders.get(spelling) is some(id) {
       citations.push(Citation { id, key: spelling, line: mention.line })
       spans.push(mention.span)
@@ -177,43 +179,10 @@ pub fn update_manuscript(
   replacements = look_up_new_keys(cited, new_keys)
   refuse_changed_numbers(cited.citations, new_keys)
 
-  (updated, replaced) = splice(manuscript, replacements)
+  (updated, replaced) = text_spans.splice(manuscript, replacements)
   prove is_replaced(manuscript, old_keys, before, updated, new_keys, replaced)
   refuse_misreading(updated, replaced, new_keys, new_holders)
   updated
-}
-
-// What to write in place of a span.
-data Replacement { span: Span, text: Str }
-
-// Returns the new text, and the span of each replacement in it.
-fn splice(text: Str, replacements: [Replacement]) -> (Text, List<Span>) {
-  spec before = replacements.map(replacement => replacement.span)
-
-  proved require mentions.are_in_order(text, before), are_whole_characters(text, before)
-  claim has_same_gaps(text, before, result.0, result.1)
-  claim every at, replacement in replacements {
-    is_written_at(result.0, replacement.text, result.1[at])
-  }
-
-  var spliced = "", spans = List<Span>(), done = 0
-  spans.reserve(replacements.size)
-  for at, replacement in replacements {
-    invariant spans.size == at and done == mentions.end_of(before[..at])
-    invariant spliced.size == mentions.end_of(spans)
-    invariant mentions.are_in_order(spliced, spans)
-    invariant every i in 0..at { gap(spliced, spans, i) == gap(text, before, i) }
-    invariant every i in 0..at { is_written_at(spliced, replacements[i].text, spans[i]) }
-
-    spliced.add(mentions.between(text, done, replacement.span.start))
-    start = spliced.size
-    spliced.add(replacement.text)
-    spans.push(Span { start, end: spliced.size })
-    done = replacement.span.end
-  }
-
-  spliced.add(mentions.between(text, done, text.size))
-  (spliced, spans)
 }
 
 // Pairs each citation's span with its work's new key.
@@ -282,29 +251,13 @@ fn refuse_misreading(
 ) fails Misread {
   spec found = citations_in(updated, new_keys)
 
-  proved require register.are_holders(new_holders, new_keys),
-    mentions.are_in_order(updated, written)
+  proved require register.are_holders(new_holders, new_keys), are_in_order(updated, written)
   claim succeeds == (written == found)
   claim if fails Misread(problem) { is_first_misread_line(problem.line, updated, written, found) }
 
-  if first_difference(written, scan(updated, new_keys, new_holders).spans) is some(at) {
+  if text_spans.first_difference(written, scan(updated, new_keys, new_holders).spans) is some(at) {
     prove is_first_misread_line(mentions.line_at(updated, at), updated, written, found)
     fail Misread { line: 1 + updated.bytes.first_items(at).count(byte => byte == '\n') }
-  }
-}
-
-// Returns the start of the first span that's in only one of two lists, which are both in order.
-fn first_difference(a: [Span], b: [Span]) -> Offset? {
-  proved require mentions.are_apart(a), mentions.are_apart(b)
-  proved require every span in b { span.start < span.end }
-  claim (result is none) == (a == b)
-  claim if result is some(start) { is_first_difference(start, a, b) }
-
-  same = a.common_prefix(b).size
-  match (a.get(same), b.get(same)) {
-    (some(first), some(second)) => min(first.start, second.start)
-    (some(only), none) | (none, some(only)) => only.start
-    (none, none) => none
   }
 }
 
@@ -312,7 +265,7 @@ fn first_difference(a: [Span], b: [Span]) -> Offset? {
 
 spec fn citations_in(text: Str, keys: Map<Text, Text>) -> [Span] {
   require text.size <= Int.max_value()
-  claim mentions.are_in_order(text, result)
+  claim are_in_order(text, result)
   claim every span in result { span.start < span.end }
 
   mentions.mentions_in(text, keys).filter(span => is_key_at(text, keys, span))
@@ -326,14 +279,6 @@ spec fn strays_in(text: Str, keys: Map<Text, Text>) -> [Span] {
 
 spec fn is_key_at(text: Str, keys: Map<Text, Text>, span: Span) -> Bool {
   any _, key in keys { is_written_at(text, key, span) }
-}
-
-spec fn is_written_at(text: [u8], spelling: [u8], span: Span) -> Bool {
-  0 <= span.start <= span.end <= text.size and text[span.start..span.end] == spelling
-}
-
-spec fn are_whole_characters(text: Str, spans: [Span]) -> Bool {
-  every span in spans { text.is_boundary(span.start) and text.is_boundary(span.end) }
 }
 
 spec fn is_citation_at(citation: Citation, text: Str, keys: Map<Text, Text>, span: Span) -> Bool {
@@ -388,7 +333,7 @@ spec fn is_replaced(
   new_keys: Map<Text, Text>,
   after: [Span],
 ) -> Bool {
-  has_same_gaps(text, before, updated, after) and every at, span in before {
+  text_spans.has_same_gaps(text, before, updated, after) and every at, span in before {
     any id, old_key in old_keys {
       is_written_at(text, old_key, span)
         and new_keys.get(id) is some(new_key)
@@ -397,30 +342,8 @@ spec fn is_replaced(
   }
 }
 
-spec fn has_same_gaps(text: [u8], before: [Span], updated: [u8], after: [Span]) -> Bool {
-  before.size == after.size
-    and mentions.are_in_order(text, before)
-    and mentions.are_in_order(updated, after)
-    and every at in 0..=before.size { gap(text, before, at) == gap(updated, after, at) }
-}
-
-// The bytes between a span and the one before it. One more gap follows the last span.
-spec fn gap(text: [u8], spans: [Span], at: Int) -> [u8] {
-  require mentions.are_in_order(text, spans), 0 <= at <= spans.size
-
-  start = if at == 0 { 0 } else { spans[at - 1].end }
-  end = if at == spans.size { text.size } else { spans[at].start }
-  text[start..end]
-}
-
 spec fn is_first_misread_line(line: Int, text: Str, meant: [Span], found: [Span]) -> Bool {
   any start in 0..=text.size {
-    line == mentions.line_at(text, start) and is_first_difference(start, meant, found)
+    line == mentions.line_at(text, start) and text_spans.is_first_difference(start, meant, found)
   }
-}
-
-// A span that's in only one of the lists begins at start, and none begins earlier.
-spec fn is_first_difference(start: Int, a: [Span], b: [Span]) -> Bool {
-  (any span in a + b { span.start == start and a.has(span) != b.has(span) })
-    and every span in a + b { span.start >= start or a.has(span) == b.has(span) }
 }

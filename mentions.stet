@@ -4,12 +4,7 @@ part proofs/mentions
 
 import ./matcher
 import ./suffix
-
-// A place in a text, counted in bytes.
-pub type Offset = Int where it >= 0
-
-// The bytes from start up to end.
-pub data Span { start: Offset, end: Offset }
+import ./text_spans { Offset, Span, are_in_order, end_of }
 
 pub data Mention { span: Span, line: Int }
 
@@ -41,15 +36,6 @@ pub fn find(text: Str, keys: Map<Text, Text>) -> List<Mention> {
   }
 
   found
-}
-
-// The slice is never none. A panic in its place would be reported to every importer, since
-// `stet add` doesn't read the claims that rule it out.
-pub fn between(text: Str, start: Int, end: Int) -> Str {
-  proved require start <= end, text.is_boundary(start), text.is_boundary(end)
-  claim result == text.bytes[start..end]
-
-  text.slice(start, end) else ""
 }
 
 fn patterns_for(keys: Map<Text, Text>) -> List<List<u16>> {
@@ -152,19 +138,6 @@ pub spec fn line_at(text: [u8], offset: Int) -> Int {
   require 0 <= offset <= text.size
 
   1 + text[..offset].count(byte => byte == '\n')
-}
-
-pub spec fn end_of(spans: [Span]) -> Int { spans.last()?.end else 0 }
-
-pub spec fn are_in_order(text: [u8], spans: [Span]) -> Bool {
-  are_apart(spans) and every span in spans { 0 <= span.start and span.end <= text.size }
-}
-
-// Each span ends before the next begins.
-pub spec fn are_apart(spans: [Span]) -> Bool {
-  every j, later in spans {
-    later.start <= later.end and every i in 0..j { spans[i].end <= later.start }
-  }
 }
 
 pub spec fn is_described(text: Str, mention: Mention) -> Bool {
