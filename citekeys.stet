@@ -3,7 +3,7 @@
 
 pub module
 
-part groups, lettering, manuscripts, ordering
+part groups, lettering, ordering, reading, refusals, updating
 
 must be proved
 must only panic explicitly
@@ -13,7 +13,7 @@ import ./mentions
 import ./names
 import ./register { Register }
 import ./suffix
-import ./text_spans { Replacement, Span, are_in_order, is_written_at }
+import ./text_spans { Replacement, Span, are_in_order, are_whole_characters, is_written_at }
 
 // The id is the caller's own name for a work, and has to stay the same from one assignment to the
 // next.
