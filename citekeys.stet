@@ -265,7 +265,7 @@ pub spec fn is_only_one_listed(work: Work, works: [Work]) -> Bool {
 // spelling.
 pub spec fn is_alone(work: Work, works: [Work], previous: Map<Text, Text>) -> Bool {
   is_only_one_listed(work, works) and every id, key in previous {
-    is_listed(works, id) or not suffix.is_in_group(as_spelled_today(key), group_of(work))
+    is_listed(works, id) or not suffix.has_stem(as_spelled_today(key), group_of(work))
   }
 }
 

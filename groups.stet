@@ -45,29 +45,28 @@ fn group_sizes(bare_keys: [Text]) -> Map<Text, Int> {
   sizes
 }
 
-// Returns the bare keys of the works that are in previous, but are no longer listed.
+// Returns the bare keys of the works that are in previous, but are no longer listed. A work whose
+// key has no stem is in no group.
 fn unlisted_groups(ids: Set<Text>, previous: Map<Text, Text>) -> Set<Text> {
   claim every bare_key: Text {
-    if suffix.ends_in_digit(bare_key) {
-      result.has(bare_key) == any id, key in previous {
-        not ids.has(id) and suffix.is_in_group(as_spelled_today(key), bare_key)
-      }
+    result.has(bare_key) == any id, key in previous {
+      not ids.has(id) and suffix.has_stem(as_spelled_today(key), bare_key)
     }
   }
 
   var groups = Set<Text>()
   for id, key in previous {
     invariant every bare_key: Text {
-      if suffix.ends_in_digit(bare_key) {
-        groups.has(bare_key) == any seen, seen_key in previous {
-          not _rest.has(seen)
-            and not ids.has(seen)
-            and suffix.is_in_group(as_spelled_today(seen_key), bare_key)
-        }
+      groups.has(bare_key) == any seen, seen_key in previous {
+        not _rest.has(seen)
+          and not ids.has(seen)
+          and suffix.has_stem(as_spelled_today(seen_key), bare_key)
       }
     }
 
-    if not ids.has(id) { groups.add(suffix.strip(names.respelled(key))) }
+    if ids.has(id) { continue }
+    today = names.respelled(key)
+    if suffix.stem_of(today) is some(bare_key) { groups.add(bare_key) }
   }
 
   groups

@@ -41,26 +41,28 @@ pub fn find(text: Str, keys: Map<Text, Text>) -> List<Mention> {
 fn patterns_for(keys: Map<Text, Text>) -> List<List<u16>> {
   claim are_patterns_for(result, keys)
 
-  keys.map((_, key) => marked(stem_or_key(key)))
+  keys.map((_, key) => marked(pattern_for(key)))
 }
 
-// Searching for a stem finds its keys and its strays alike.
-fn stem_or_key(key: Str) -> Str {
+// Searching for a stem finds its keys and its strays alike. A key with no stem has no strays.
+fn pattern_for(key: Str) -> Str {
   claim result == pattern_of(key)
 
-  stem = suffix.strip(key)
-  if stem.bytes.last() is some(last) and last.is_digit() { stem } else { key }
+  suffix.stem_of(key) else key
 }
 
-// Marks each byte that a stem, or a key that has none, could end with and still stand whole. A
-// pattern's last byte is always marked, so it only matches where nothing else runs on from it.
+// A mark is added to a byte's value. It's the first number that no byte has.
+const end_mark: u16 = 256
+
+// Marks each byte that a pattern could end with and still stand whole. A pattern's last byte is
+// always marked, so it only matches where nothing else runs on from it.
 fn marked(text: [u8]) -> List<u16> {
   claim result.size == text.size
   claim is_marked(result, text)
 
   List.filled_by(text.size, at => {
     can_end = not is_word_byte(text, end_of_suffix(text, at + 1))
-    u16(text[at]) + if can_end { 256 } else { 0 }
+    u16(text[at]) + if can_end { end_mark } else { 0 }
   })
 }
 
@@ -119,12 +121,11 @@ spec fn is_mention(text: [u8], keys: Map<Text, Text>, start: Int, end: Int) -> B
 }
 
 spec fn is_key_or_stray(spelling: [u8], key: [u8]) -> Bool {
-  stem = without_letters(key)
-  spelling == key or (suffix.ends_in_digit(stem) and suffix.is_in_group(spelling, stem))
+  spelling == key or suffix.has_stem(spelling, without_letters(key))
 }
 
 spec fn without_letters(key: [u8]) -> [u8] {
-  claim suffix.is_in_group(key, result)
+  claim result.is_prefix_of(key) and every at in result.size..key.size { 'a' <= key[at] <= 'z' }
   claim result.size == 0 or not 'a' <= result[result.size - 1] <= 'z'
 
   if key.last() is some('a'..='z') { without_letters(key[..key.size - 1]) } else { key }

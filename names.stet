@@ -36,11 +36,8 @@ fn add_name(edit key: Text, name: Str) {
 pub fn respelled(key: Str) -> Text {
   claim result == as_spelled_today(key)
 
-  stem = key.trim_end_chars(suffix.lowercase)
-  before_digits = stem.trim_end_chars(digits)
-  if before_digits.size == stem.size { return key }
-
-  name = before_digits.trim_suffix("-")
+  stem = suffix.stem_of(key) else return key
+  name = stem.trim_end_chars(digits).trim_suffix("-")
   var today = ""
   today.reserve(key.size)
   add_name(edit today, name)

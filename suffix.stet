@@ -1,6 +1,15 @@
-// Turns a suffix's number into its letters: 1 is a, 26 is z, 27 is aa and 28 is ab. Number 0 has no
-// letters, and stands for a bare key.
+// Takes a key's suffix off, and turns a suffix's number into its letters.
+//
+// A key such as deWit2019b is a stem, deWit2019, and a suffix, b. These words are used throughout:
+// - A stem is what's left of any key without its last letters a to z, if that ends in a digit. So
+//   "de Wit2019b" has one, and the handwritten key knuth has none.
+// - A bare key is the stem that's made from a work's author and year (names.bare_key).
+// - A group is the works that have the same bare key. A work that's no longer listed has only a
+//   key, so it counts in the group whose bare key is that key's stem, in today's spelling.
+// - A pattern is what a manuscript is searched for (mentions.stet). It's a key's stem, or the whole
+//   key if it has none.
 
+// 1 is a, 26 is z, 27 is aa and 28 is ab. Number 0 has no letters, and stands for a bare key.
 pub fn letters(number: Int) -> Text {
   require number >= 0
   claim result == spelling(number)
@@ -18,13 +27,15 @@ pub fn letters(number: Int) -> Text {
 
 pub const lowercase = ascii_set("abcdefghijklmnopqrstuvwxyz")
 
-// Returns a key without its suffix. A year ends in a digit, so this never reaches the author.
-pub fn strip(key: Str) -> Str {
-  claim every bare_key: Text {
-    if ends_in_digit(bare_key) { (result == bare_key) == is_in_group(key, bare_key) }
+// Returns a key without its suffix, or none if what's left doesn't end in a digit.
+pub fn stem_of(key: Str) -> Str? {
+  claim if result is some(stem) { has_stem(key, stem) }
+  claim every stem: Text {
+    if has_stem(key, stem) { result == stem }
   }
 
-  key.trim_end_chars(lowercase)
+  stem = key.trim_end_chars(lowercase)
+  if stem.bytes.last() is some(last) and last.is_digit() { stem } else { none }
 }
 
 // The letters are digits in base 26, where a is 1, z is 26 and there's no zero.
@@ -48,9 +59,11 @@ pub spec fn ends_in_digit(text: [u8]) -> Bool {
   text.size > 0 and '0' <= text[text.size - 1] <= '9'
 }
 
-// The key is this bare key, followed by any number of letters.
-pub spec fn is_in_group(key: [u8], bare_key: [u8]) -> Bool {
-  bare_key.is_prefix_of(key) and every at in bare_key.size..key.size { 'a' <= key[at] <= 'z' }
+// The stem ends in a digit, and the key is that stem and any number of letters.
+pub spec fn has_stem(key: [u8], stem: [u8]) -> Bool {
+  ends_in_digit(stem)
+    and stem.is_prefix_of(key)
+    and every at in stem.size..key.size { 'a' <= key[at] <= 'z' }
 }
 
 // A suffix can't run into the year before it.

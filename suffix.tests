@@ -21,5 +21,7 @@ test "every suffix of up to three letters comes in its turn" {
   for at, suffix in expected { expect letters(at + 1) == suffix }
 }
 
-expect strip("Lee2019ab") == "Lee2019"
-expect strip("lee2019") == "lee2019"
+expect stem_of("Lee2019ab") == "Lee2019"
+expect stem_of("lee2019") == "lee2019"
+expect stem_of("de Wit2019b") == "de Wit2019"
+expect ["knuth", "Knuth", "Lee2019-a", ""].all(key => stem_of(key) is none)

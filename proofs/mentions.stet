@@ -18,7 +18,7 @@ spec fn can_end(text: [u8], at: Int) -> Bool { not is_letter_or_digit(text, suff
 
 spec fn is_marked(symbols: [u16], text: [u8]) -> Bool {
   symbols.size == text.size and every at, byte in text {
-    symbols[at] == byte + if can_end(text, at + 1) { 256 } else { 0 }
+    symbols[at] == byte + if can_end(text, at + 1) { end_mark } else { 0 }
   }
 }
 
