@@ -9,6 +9,7 @@ must be proved
 must only panic explicitly
 must terminate
 
+import ./key_maps
 import ./mentions
 import ./names
 import ./register { Register }
@@ -33,8 +34,8 @@ RepeatedId is Shown {
   fn text(self) -> Text { "more than one work has the id {@id}" }
 }
 
-pub type SharedKey = register.SharedKey
-pub type WhichMap = register.WhichMap
+pub type SharedKey = key_maps.SharedKey
+pub type WhichMap = key_maps.WhichMap
 
 // new_key is none for a work that's no longer listed. Its old key may now belong to another work.
 pub data Change { id: Text, old_key: Text, new_key: Text? }
@@ -58,7 +59,7 @@ pub fn stable<K: Ordered, E>(
 
   // A refusal names works that are really at fault.
   claim if fails RepeatedId(problem) { is_repeated(works, problem.id) }
-  claim if fails SharedKey(problem) { register.is_shared(previous, problem) }
+  claim if fails SharedKey(problem) { key_maps.is_shared(previous, problem) }
 
   // A sort key's failure is never swallowed, and only a new work's can stop the call.
   claim if is_valid_input(works, previous) {
@@ -66,7 +67,7 @@ pub fn stable<K: Ordered, E>(
   }
 
   // No two works share a key, every old key is kept, and every work has one.
-  claim if succeeds { register.are_unique(result.keys) }
+  claim if succeeds { key_maps.are_unique(result.keys) }
   claim if succeeds {
     every id, key in previous { result.keys.get(id) == key }
   }
@@ -137,7 +138,7 @@ pub fn fresh<K: Ordered, E>(
 
   // A refusal names works that are really at fault.
   claim if fails RepeatedId(problem) { is_repeated(works, problem.id) }
-  claim if fails SharedKey(problem) { register.is_shared(previous, problem) }
+  claim if fails SharedKey(problem) { key_maps.is_shared(previous, problem) }
 
   // A sort key's failure is never swallowed, even for a work that's alone in its group.
   claim if is_valid_input(works, previous) {
@@ -145,7 +146,7 @@ pub fn fresh<K: Ordered, E>(
   }
 
   // No two works share a key, and just the listed works have one.
-  claim if succeeds { register.are_unique(result.keys) }
+  claim if succeeds { key_maps.are_unique(result.keys) }
   claim if succeeds {
     every id: Text { result.keys.has(id) == is_listed(works, id) }
   }
@@ -178,7 +179,7 @@ pub fn fresh<K: Ordered, E>(
   claim if succeeds { lists_the_changes(result.changes, previous, result.keys) }
 
   // No find-and-replace could tell apart the citations of two works that shared a key.
-  _ = register.holders_of(previous)
+  key_maps.refuse_shared_key(previous)
 
   keys = stable(works, Map(), sort_key).keys
   changes = changes_between(previous, keys)
@@ -222,7 +223,7 @@ fn changes_between(previous: Map<Text, Text>, keys: Map<Text, Text>) -> List<Cha
 // The claims above are written in terms of these definitions, which are never compiled.
 
 pub spec fn is_valid_input(works: [Work], previous: Map<Text, Text>) -> Bool {
-  works.all_distinct(work => work.id) and register.are_unique(previous)
+  works.all_distinct(work => work.id) and key_maps.are_unique(previous)
 }
 
 pub spec fn is_listed(works: [Work], id: Text) -> Bool {

@@ -2,6 +2,8 @@
 
 part of citekeys
 
+import ./key_maps
+
 // Lines count from 1, and each line feed ends one.
 pub data Citation { id: Text, key: Text, line: Int }
 
@@ -15,8 +17,8 @@ pub data Reading { citations: List<Citation>, strays: List<Stray>, uncited: List
 // A citation is a key with no ASCII letter or digit right before or after it. Where citations or
 // strays overlap, the one that begins first counts, and of those the longest.
 pub fn read_manuscript(manuscript: Str, keys: Map<Text, Text>) -> Reading fails SharedKey {
-  claim fails == not register.are_unique(keys)
-  claim if fails SharedKey(problem) { register.is_shared(keys, problem) }
+  claim fails == not key_maps.are_unique(keys)
+  claim if fails SharedKey(problem) { key_maps.is_shared(keys, problem) }
   claim if succeeds {
     lists_citations(result.citations, manuscript, keys, citations_in(manuscript, keys))
   }
@@ -29,7 +31,7 @@ pub fn read_manuscript(manuscript: Str, keys: Map<Text, Text>) -> Reading fails 
     result.uncited == keys.keys().filter(id => result.citations.all(citation => citation.id != id))
   }
 
-  holders = register.holders_of(keys)
+  holders = key_maps.holders_of(keys)
   Scan { citations, strays, cited_ids, .. } = scan(manuscript, keys, holders, in_full: true)
   Reading { citations, strays, uncited: keys.keys().filter(id => not cited_ids.has(id)) }
 }
@@ -45,7 +47,7 @@ data Scan {
 // Tells a text's citations from its strays. An update has no use for strays or cited_ids, which
 // take time to collect, so they're left empty unless the scan is in full.
 fn scan(text: Str, keys: Map<Text, Text>, holders: Map<Str, Str>, in_full: Bool = false) -> Scan {
-  proved require register.are_holders(holders, keys)
+  proved require key_maps.are_holders(holders, keys)
   claim result.spans == citations_in(text, keys) and are_whole_characters(text, result.spans)
   claim lists_citations(result.citations, text, keys, citations_in(text, keys))
   claim if in_full {

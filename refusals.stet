@@ -2,6 +2,8 @@
 
 part of citekeys
 
+import ./key_maps
+
 // Every citation of a work that has no key in the new map, in the manuscript's order.
 pub data MissingKeys { citations: List<Citation> }
 
@@ -98,7 +100,7 @@ fn refuse_misreading(
 ) fails Misread {
   spec found = citations_in(updated, new_keys)
 
-  proved require register.are_holders(new_holders, new_keys), are_in_order(updated, written)
+  proved require key_maps.are_holders(new_holders, new_keys), are_in_order(updated, written)
   claim succeeds == (written == found)
   claim if fails Misread(problem) { is_first_misread_line(problem.line, updated, written, found) }
 

@@ -1,45 +1,8 @@
-// Records which work holds which key, so that no key is given out twice.
+// Hands out keys, and remembers which are taken, so that none is given out twice.
 
+import ./key_maps { SharedKey }
 import ./names
 import ./suffix
-
-// One of the two maps that an update is given.
-pub type WhichMap = old_map | new_map
-
-// Two works have the same key in a map. in_map is none if the call was only given one.
-pub data SharedKey { key: Text, first_id: Text, second_id: Text, in_map: WhichMap? = none }
-
-SharedKey is Shown {
-  fn text(self) -> Text {
-    works = "the works {@first_id} and {@second_id}"
-    match @in_map {
-      none => "{works} both had the key {@key}"
-      some(:old_map) => "{works} both have the key {@key} in the old map"
-      some(:new_map) => "{works} both have the key {@key} in the new map"
-    }
-  }
-}
-
-// Returns the id of the work that has each key, byte for byte.
-pub fn holders_of(keys: Map<Text, Text>, in_map: WhichMap? = none) -> Map<Str, Str>
-    fails SharedKey {
-  claim fails == not are_unique(keys)
-  claim if fails SharedKey(problem) { is_shared(keys, problem) and problem.in_map == in_map }
-  claim if succeeds { are_holders(result, keys) }
-
-  var holders = Map<Str, Str>()
-  for id, key in keys {
-    invariant every held, holder in holders { keys.get(holder) == held and not _rest.has(holder) }
-
-    if holders.get(key) is some(first_id) {
-      fail SharedKey { key, first_id, second_id: id, in_map }
-    }
-
-    holders[key] = id
-  }
-
-  holders
-}
 
 pub type Register {
   pub readonly keys: Map<Text, Text>,  // from each id to its key
@@ -49,7 +12,7 @@ pub type Register {
   // group would take quadratic time.
   taken_up_to: Map<Text, Size>,
 }
-  claim are_unique(@keys)
+  claim key_maps.are_unique(@keys)
   claim every key in @taken { is_taken(@keys, key) }
   claim every _, held in @keys {
     any key in @taken { key == names.as_spelled_today(held) }
@@ -57,11 +20,11 @@ pub type Register {
   claim every bare_key, last in @taken_up_to { all_taken(@keys, bare_key, last) }
 
 pub fn Register.of(keys: Map<Text, Text>) -> Register fails SharedKey {
-  claim fails == not are_unique(keys)
-  claim if fails SharedKey(problem) { is_shared(keys, problem) }
+  claim fails == not key_maps.are_unique(keys)
+  claim if fails SharedKey(problem) { key_maps.is_shared(keys, problem) }
   claim if succeeds { identical(result.keys, keys) }
 
-  _ = holders_of(keys)
+  key_maps.refuse_shared_key(keys)
   var taken = Set<Text>()
   for _, key in keys { taken.add(names.respelled(key)) }
 
@@ -69,7 +32,12 @@ pub fn Register.of(keys: Map<Text, Text>) -> Register fails SharedKey {
 }
 
 // Gives a new work the bare key if it's alone in its group and that key is free, and otherwise the
-// first letters that are free. A work that has a key already keeps it.
+// first letters that are free.
+//
+// The register's claims need the bare key to be in today's spelling, and the work to be new. Asking
+// for either with a `proved require` would have every importer prove it again for its own sort key.
+// So this spells the bare key itself, and leaves alone a work that has a key, though it's never
+// passed such a work.
 pub fn Register.add(edit self, id: Str, author: Str, year: Int, is_alone: Bool) {
   spec group = names.name_in_key(author) + signed_decimal(year)
 
@@ -112,25 +80,6 @@ fn Register.first_free_number(self, bare_key: Str) -> Size {
   }
 
   @keys.size + 1
-}
-
-// No two works share a key.
-pub spec fn are_unique(keys: Map<Text, Text>) -> Bool {
-  every id, key in keys {
-    every other_id, other_key in keys { id == other_id or key != other_key }
-  }
-}
-
-// The problem names two different works, and a key that they both hold.
-pub spec fn is_shared(keys: Map<Text, Text>, problem: SharedKey) -> Bool {
-  problem.first_id != problem.second_id
-    and keys.get(problem.first_id) == problem.key
-    and keys.get(problem.second_id) == problem.key
-}
-
-pub spec fn are_holders(holders: Map<Str, Str>, keys: Map<Text, Text>) -> Bool {
-  (every id, key in keys { holders.get(key) == id })
-    and every key, id in holders { keys.get(id) == key }
 }
 
 // Some work's key would be this one in today's spelling.

@@ -2,6 +2,8 @@
 
 part of citekeys
 
+import ./key_maps
+
 // Replaces each citation, as old_keys reads it, with its work's key in new_keys, and leaves every
 // other byte alone. The first of the failures that applies is the one that's given.
 pub fn update_manuscript(
@@ -9,7 +11,7 @@ pub fn update_manuscript(
   old_keys: Map<Text, Text>,
   new_keys: Map<Text, Text>,
 ) -> Text fails SharedKey | MissingKeys | NumericKeys | Misread {
-  spec are_valid = register.are_unique(old_keys) and register.are_unique(new_keys)
+  spec are_valid = key_maps.are_unique(old_keys) and key_maps.are_unique(new_keys)
   spec before = citations_in(manuscript, old_keys)
 
   // The result cites the same works in the same places, and nothing else has changed.
@@ -29,8 +31,8 @@ pub fn update_manuscript(
   // Whoever looks in the map that the refusal names finds the shared key there.
   claim if fails SharedKey(problem) {
     match problem.in_map {
-      some(:old_map) => register.is_shared(old_keys, problem)
-      some(:new_map) => register.is_shared(new_keys, problem) and register.are_unique(old_keys)
+      some(:old_map) => key_maps.is_shared(old_keys, problem)
+      some(:new_map) => key_maps.is_shared(new_keys, problem) and key_maps.are_unique(old_keys)
       none => false
     }
   }
@@ -64,8 +66,8 @@ pub fn update_manuscript(
   }
 
   // Each refusal is named beside the call that gives it. Only the last one needs the new text.
-  old_holders = register.holders_of(old_keys, in_map: :old_map)  // SharedKey
-  new_holders = register.holders_of(new_keys, in_map: :new_map)  // SharedKey
+  old_holders = key_maps.holders_of(old_keys, in_map: :old_map)  // SharedKey
+  new_holders = key_maps.holders_of(new_keys, in_map: :new_map)  // SharedKey
   cited = scan(manuscript, old_keys, old_holders)
   prove cited.citations == read_manuscript(manuscript, old_keys).citations
   replacements = look_up_new_keys(cited, new_keys)   // MissingKeys
