@@ -36,7 +36,7 @@ pub fn longest_matches(patterns: [List<u16>], text: [u16]) -> List<Size> {
     // This is what the search keeps track of.
     invariant is_longest_tail(trie, node, text[at..])
 
-    node = matcher.advance(node, symbol)
+    node = matcher.follow_and_link(node, symbol)
     proof tail_has_longest_pattern(trie, node, matcher.links[node].longest, text[at..])
     prove is_longest_match(patterns, matcher.links[node].longest, text[at..])
     sizes[at] = matcher.links[node].longest
@@ -60,8 +60,9 @@ fn Matcher.of(take trie: Trie) -> Matcher {
   Matcher { trie, links, is_linked }
 }
 
-// Takes a step, and links the node that it reaches.
-fn Matcher.advance(edit self, from: Size, symbol: u16) -> Size {
+// Follows the next edge, and returns the node that it leads to, having linked it. The two methods
+// that find edges only read the links, and this is where new ones are made.
+fn Matcher.follow_and_link(edit self, from: Size, symbol: u16) -> Size {
   require from < @links.size
   proved require @is_linked[from]
   spec text = [symbol] + (old @trie).nodes[from].tail
@@ -71,23 +72,23 @@ fn Matcher.advance(edit self, from: Size, symbol: u16) -> Size {
   claim is_longest_tail(@trie, result, text)
 
   // A node is linked after its fallback, so this first follows the fallbacks to one that's linked.
-  var unlinked = List<Size>(), step = @step(from, symbol)
-  spec first = step.node
+  var unlinked = List<Size>(), edge = @next_edge(from, symbol)
+  spec first = edge.node
   for tries in 0..@links.size {
-    invariant @trie.nodes[step.node].tail.size + tries < @links.size
-    invariant first == (unlinked.first() else step.node)
+    invariant @trie.nodes[edge.node].tail.size + tries < @links.size
+    invariant first == (unlinked.first() else edge.node)
     invariant every at, node in unlinked {
-      is_fallback(@trie, node, unlinked.get(at + 1) else step.node)
+      is_fallback(@trie, node, unlinked.get(at + 1) else edge.node)
     }
 
-    if @is_linked[step.node] { break }
-    unlinked.push(step.node)
-    step = @fallback_of(step, symbol)
+    if @is_linked[edge.node] { break }
+    unlinked.push(edge.node)
+    edge = @fallback_edge(edge, symbol)
   }
 
-  var reached = step.node
+  var reached = edge.node
   for at, node in reverse unlinked {
-    invariant reached == (unlinked.get(at) else step.node)
+    invariant reached == (unlinked.get(at) else edge.node)
 
     @link(node, fallback: reached)
     reached = node
@@ -108,26 +109,27 @@ fn Matcher.link(edit self, node: Size, fallback: Size) {
   @is_linked[node] = true
 }
 
-// The node that a step reaches, and its parent. The root is its own parent.
-data Step { parent: Size, node: Size }
+// Leads to a node from its parent. The root is its own parent.
+data Edge { parent: Size, node: Size }
 
-// Returns the step that reaches the fallback of this one's node.
-fn Matcher.fallback_of(self, step: Step, symbol: u16) -> Step {
-  require step.parent < @links.size
-  proved require step.node < @links.size
-    and @is_linked[step.parent]
-    and is_child(@trie, step, symbol)
+// Returns the edge that leads to the fallback of this one's node, which needn't be linked yet.
+fn Matcher.fallback_edge(self, edge: Edge, symbol: u16) -> Edge {
+  require edge.parent < @links.size
+  proved require edge.node < @links.size
+    and @is_linked[edge.parent]
+    and is_child(@trie, edge, symbol)
   claim result.parent < @links.size and result.node < @links.size
   claim result.node == 0 or (@is_linked[result.parent] and is_child(@trie, result, symbol))
-  claim is_fallback(@trie, step.node, result.node)
+  claim is_fallback(@trie, edge.node, result.node)
 
-  if step.parent == 0 { return Step { parent: 0, node: 0 } }
-  prove is_right_link(@trie, step.parent, @links[step.parent])
-  @step(@links[step.parent].fallback, symbol)
+  if edge.parent == 0 { return Edge { parent: 0, node: 0 } }
+  prove is_right_link(@trie, edge.parent, @links[edge.parent])
+  @next_edge(@links[edge.parent].fallback, symbol)
 }
 
-// Puts the symbol before a node's tail, and finds the longest tail that the result begins with.
-fn Matcher.step(self, from: Size, symbol: u16) -> Step {
+// Puts the symbol before a node's tail, and returns the edge that leads to the longest tail that
+// the result begins with.
+fn Matcher.next_edge(self, from: Size, symbol: u16) -> Edge {
   require from < @links.size
   proved require @is_linked[from]
   spec text = [symbol] + @trie.nodes[from].tail
@@ -147,7 +149,7 @@ fn Matcher.step(self, from: Size, symbol: u16) -> Step {
     }
 
     if node == 0 { break }
-    if @trie.child(node, symbol) is some(child) { return Step { parent: node, node: child } }
+    if @trie.child(node, symbol) is some(child) { return Edge { parent: node, node: child } }
     prove is_right_link(@trie, node, @links[node])
     prove every other in @trie.nodes {
       if other.tail.size > 0 and other.tail.is_prefix_of(text) {
@@ -164,13 +166,13 @@ fn Matcher.step(self, from: Size, symbol: u16) -> Step {
     node = @links[node].fallback
   }
 
-  Step { parent: 0, node: @trie.child(0, symbol) else 0 }
+  Edge { parent: 0, node: @trie.child(0, symbol) else 0 }
 }
 
-spec fn is_child(trie: Trie, step: Step, symbol: u16) -> Bool {
-  step.parent < trie.nodes.size
-    and step.node < trie.nodes.size
-    and trie.nodes[step.node].tail == [symbol] + trie.nodes[step.parent].tail
+spec fn is_child(trie: Trie, edge: Edge, symbol: u16) -> Bool {
+  edge.parent < trie.nodes.size
+    and edge.node < trie.nodes.size
+    and trie.nodes[edge.node].tail == [symbol] + trie.nodes[edge.parent].tail
 }
 
 spec fn is_fallback(trie: Trie, node: Int, fallback: Int) -> Bool {
