@@ -1,9 +1,54 @@
-// This file is only here for its proofs. It states the harm that must never come to a manuscript,
-// and has the claims of stable and fresh proved for the sort keys that it passes them.
+// This file is only here for its proofs. Its laws state the harm that must never come to a
+// manuscript, and come in this order. The rules about a single call are claims on that call.
+//
+//   Rule                                                Law
+//   Every work has a key of its own                     revise_and_publish
+//   A key that's in circulation keeps its work          two_editions_later
+//   A key in the old spelling isn't given out again     revise_beside_old_key
+//   The changes lead each citation to its work          replaced_citation
+//   A new key is one word                               keys_to_cite
+//   A sort key's failure is never swallowed             revise_by_date, publish_by_date
+//   An update keeps the cited works, and plain numbers  readings_around_update
+
+// This has the generic laws, and the claims of stable and fresh, proved for the usual sort keys.
+part proofs/sort_keys
 
 import ./citekeys { Reading, RepeatedId, SharedKey, Work }
 import ./names
 import ./suffix
+
+// Returns the keys of a revision in stable mode, and of the fresh assignment that follows it.
+// Whatever the sort key is, no citation is left without a key or could mean two works, and none
+// that's in circulation changes before publication.
+fn revise_and_publish<K: Ordered, E>(
+  works: [Work],
+  circulated: Map<Text, Text>,
+  sort_key: readonly fn(Work) -> K fails E,
+) -> (Map<Text, Text>, Map<Text, Text>) fails RepeatedId | SharedKey | E {
+  claim if fails RepeatedId(_) or fails SharedKey(_) {
+    not citekeys.is_valid_input(works, circulated)
+  }
+
+  claim if succeeds {
+    (revised, published) = result
+    can_be_cited(works, revised) and can_be_cited(works, published)
+  }
+
+  claim if succeeds {
+    every id, key in circulated { result.0.get(id) == key }
+  }
+
+  revised = citekeys.stable(works, circulated, sort_key).keys
+  published = citekeys.fresh(works, revised, sort_key).keys
+  (revised, published)
+}
+
+// Each work has a key that leads to it alone.
+spec fn can_be_cited(works: [Work], keys: Map<Text, Text>) -> Bool {
+  every work in works {
+    keys.get(work.id) is some(cited) and every id, key in keys { (key == cited) == (id == work.id) }
+  }
+}
 
 // After two more editions, each with any list of works, a key that was cited in the first still
 // leads to the same work, and to no other.
@@ -23,6 +68,33 @@ pub fn two_editions_later(
 
   second = citekeys.stable(second_works, first, month).keys
   citekeys.stable(third_works, second, month).keys
+}
+
+// Earlier versions of the package wrote the name in a key as it was given. If such a key is kept,
+// no new work gets the same author, year and suffix, unless a hyphen was taken for a minus sign.
+pub fn revise_beside_old_key(
+  old_work: Work,
+  number: Size,
+  works: [Work],
+  previous: Map<Text, Text>,
+  month: readonly fn(Work) -> Int,
+) -> Map<Text, Text> {
+  spec old_stem = old_work.author.bytes + signed_decimal(old_work.year)
+  spec is_kept =
+    previous.get(old_work.id) is some(key) and key == old_stem + suffix.spelling(number)
+  spec is_plain = old_work.year < 0 or not names.ends_in_minus_sign(old_work.author)
+
+  claim succeeds == citekeys.is_valid_input(works, previous)
+  claim if succeeds and is_kept and is_plain {
+    every id, key in result {
+      previous.has(id) or key != citekeys.group_of(old_work) + suffix.spelling(number)
+    }
+  } by {
+    names.name_is_respelled(old_work.author, old_work.year)
+    names.suffix_stays(old_stem, number)
+  }
+
+  citekeys.stable(works, previous, month).keys
 }
 
 // Returns what an old citation becomes after a fresh assignment, going by the changes alone, along
@@ -77,107 +149,8 @@ spec fn is_one_word(key: [u8], year: Int) -> Bool {
   }
 }
 
-// Earlier versions of the package wrote the name in a key as it was given. If such a key is kept,
-// no new work gets the same author, year and suffix, unless a hyphen was taken for a minus sign.
-pub fn revise_beside_old_key(
-  old_work: Work,
-  number: Size,
-  works: [Work],
-  previous: Map<Text, Text>,
-  month: readonly fn(Work) -> Int,
-) -> Map<Text, Text> {
-  spec old_stem = old_work.author.bytes + signed_decimal(old_work.year)
-  spec is_kept =
-    previous.get(old_work.id) is some(key) and key == old_stem + suffix.spelling(number)
-  spec is_plain = old_work.year < 0 or not names.ends_in_minus_sign(old_work.author)
-
-  claim succeeds == citekeys.is_valid_input(works, previous)
-  claim if succeeds and is_kept and is_plain {
-    every id, key in result {
-      previous.has(id) or key != citekeys.group_of(old_work) + suffix.spelling(number)
-    }
-  } by {
-    names.name_is_respelled(old_work.author, old_work.year)
-    names.suffix_stays(old_stem, number)
-  }
-
-  citekeys.stable(works, previous, month).keys
-}
-
 // A sort key's own failure.
 pub data Undated { id: Text }
-
-// Returns the keys of a revision in stable mode, and of the fresh assignment that follows it.
-// Whatever the sort key is, no citation is left without a key or could mean two works, and none
-// that's in circulation changes before publication.
-fn revise_and_publish<K: Ordered, E>(
-  works: [Work],
-  circulated: Map<Text, Text>,
-  sort_key: readonly fn(Work) -> K fails E,
-) -> (Map<Text, Text>, Map<Text, Text>) fails RepeatedId | SharedKey | E {
-  claim if fails RepeatedId(_) or fails SharedKey(_) {
-    not citekeys.is_valid_input(works, circulated)
-  }
-
-  claim if succeeds {
-    (revised, published) = result
-    can_be_cited(works, revised) and can_be_cited(works, published)
-  }
-
-  claim if succeeds {
-    every id, key in circulated { result.0.get(id) == key }
-  }
-
-  revised = citekeys.stable(works, circulated, sort_key).keys
-  published = citekeys.fresh(works, revised, sort_key).keys
-  (revised, published)
-}
-
-// Each work has a key that leads to it alone.
-spec fn can_be_cited(works: [Work], keys: Map<Text, Text>) -> Bool {
-  every work in works {
-    keys.get(work.id) is some(cited) and every id, key in keys { (key == cited) == (id == work.id) }
-  }
-}
-
-// A generic function is proved once for each type that it's given. So this has all the claims of
-// stable, fresh and the generic functions above proved for any sort key with one of these types.
-pub fn usual_sort_keys(
-  cited_key: Text,
-  works: [Work],
-  previous: Map<Text, Text>,
-  month: readonly fn(Work) -> Int fails Undated,
-  title: readonly fn(Work) -> Text fails Undated,
-  borrowed_title: readonly fn(Work) -> Str fails Undated,
-  score: readonly fn(Work) -> F64 fails Undated,
-  sure_month_and_title: readonly fn(Work) -> (Int, Text),
-  month_and_title: readonly fn(Work) -> (Int, Text) fails Undated,
-  month_and_borrowed_title: readonly fn(Work) -> (Int, Str) fails Undated,
-  month_and_day: readonly fn(Work) -> (Int, Int) fails Undated,
-  month_and_score: readonly fn(Work) -> (Int, F64) fails Undated,
-  month_day_and_title: readonly fn(Work) -> (Int, Int, Text) fails Undated,
-) {
-  prove_for(cited_key, works, previous, month)
-  prove_for(cited_key, works, previous, title)
-  prove_for(cited_key, works, previous, borrowed_title)
-  prove_for(cited_key, works, previous, score)
-  prove_for(cited_key, works, previous, sure_month_and_title)
-  prove_for(cited_key, works, previous, month_and_title)
-  prove_for(cited_key, works, previous, month_and_borrowed_title)
-  prove_for(cited_key, works, previous, month_and_day)
-  prove_for(cited_key, works, previous, month_and_score)
-  prove_for(cited_key, works, previous, month_day_and_title)
-}
-
-fn prove_for<K: Ordered, E>(
-  cited_key: Text,
-  works: [Work],
-  previous: Map<Text, Text>,
-  sort_key: readonly fn(Work) -> K fails E,
-) fails RepeatedId | SharedKey | E {
-  _ = revise_and_publish(works, previous, sort_key)
-  _ = replaced_citation(cited_key, works, previous, sort_key)
-}
 
 // Looks up each work's month and title. A work that's missing from the dates stops the revision
 // exactly when it's new, so a failure is never swallowed, and an old work is never asked about.
