@@ -37,12 +37,8 @@ pub fn read_manuscript(manuscript: Str, keys: Map<Text, Text>) -> Reading fails 
 }
 
 // The lists are in the text's order, and spans says where each citation is.
-data Scan {
-  citations: List<Citation>,
-  spans: List<Span>,
-  strays: List<Stray>,
-  cited_ids: Set<Text>,
-} where spans.size == citations.size
+data Scan { citations: List<Citation>, spans: List<Span>, strays: List<Stray>, cited_ids: Set<Str> }
+  where spans.size == citations.size
 
 // Tells a text's citations from its strays. An update has no use for strays or cited_ids, which
 // take time to collect, so they're left empty unless the scan is in full.
@@ -57,8 +53,10 @@ fn scan(text: Str, keys: Map<Text, Text>, holders: Map<Str, Str>, in_full: Bool 
 
   spec all_spans = mentions.mentions_in(text, keys)
   var citations = List<Citation>(), spans = List<Span>()
-  var strays = List<Stray>(), cited_ids = Set<Text>()
-  for at, mention in mentions.find(text, keys) {
+  var strays = List<Stray>(), cited_ids = Set<Str>()
+  found = mentions.find(text, keys)
+  spans.reserve(found.size)
+  for at, mention in found {
     invariant spans == all_spans[..at].filter(span => is_key_at(text, keys, span))
     invariant are_whole_characters(text, spans) and lists_citations(citations, text, keys, spans)
     invariant if in_full {
@@ -123,6 +121,6 @@ spec fn lists_strays(strays: [Stray], text: Str, spans: [Span]) -> Bool {
   }
 }
 
-spec fn are_ids_of(ids: Set<Text>, citations: [Citation]) -> Bool {
+spec fn are_ids_of(ids: Set<Str>, citations: [Citation]) -> Bool {
   every id: Text { ids.has(id) == citations.any(citation => citation.id == id) }
 }
