@@ -1,10 +1,8 @@
+import ./tests/helpers { added_keys, by_id, key_map }
+
 expect [0, 1, 26, 27].map(number => suffix_letters(number)) == ["", "a", "z", "aa"]
 
 fn lee(id: Str) -> Work { Work { id, author: "Lee", year: 2019 } }
-
-fn by_id(work: Work) -> Text { work.id }
-
-fn key_map(take pairs: List<(Text, Text)>) -> Map<Text, Text> { Map.of_pairs(pairs) }
 
 fn first_keys<K: Ordered, E>(
   works: [Work],
@@ -115,15 +113,6 @@ test "a previous map in which two works share a key is refused" {
   }
 
   expect "{problem}" == "the works ants and bees both had the key Lee2019"
-}
-
-// Returns the keys that stable mode adds, having checked that it left the old ones alone.
-fn added_keys(works: [Work], take old_pairs: List<(Text, Text)>) -> Map<Text, Text> {
-  previous = key_map(old_pairs)
-  assignment = stable(works, previous, by_id)
-  expect assignment.changes.is_empty()
-  expect assignment.keys.filter((id, _) => previous.has(id)) == previous
-  assignment.keys.filter((id, _) => not previous.has(id))
 }
 
 test "new works take the next letters, even if they sort before the old ones" {

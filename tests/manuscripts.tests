@@ -2,8 +2,7 @@ import citekeys {
   Citation, Misread, MissingKeys, NumericKeys, Reading, SharedKey, Stray, read_manuscript,
   update_manuscript,
 }
-
-fn key_map(take pairs: List<(Text, Text)>) -> Map<Text, Text> { Map.of_pairs(pairs) }
+import ./helpers { key_map }
 
 fn old_keys() -> Map<Text, Text> {
   key_map([

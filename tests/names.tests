@@ -1,9 +1,8 @@
 // Tests how an author's name is spelled in a key.
 import citekeys { Change, Work, fresh, stable, update_manuscript }
+import ./helpers { added_keys, key_map }
 
 fn work(id: Str, author: Str, year: Int) -> Work { Work { id, author, year } }
-
-fn key_map(take pairs: List<(Text, Text)>) -> Map<Text, Text> { Map.of_pairs(pairs) }
 
 // Each row has an author, a year and the key that such a work gets in either mode.
 fn check_keys(rows: [(Str, Int, Str)]) {
@@ -98,14 +97,8 @@ test "a fresh assignment respells an old key, and an update carries that into th
     == "\\cite\{vanderBerg2020,Lee2019}"
 }
 
-// Returns the key of z, which is the only new work, having checked that the old keys are kept.
-fn new_key(works: [Work], take old_pairs: List<(Text, Text)>) -> Text {
-  previous = key_map(old_pairs)
-  revision = stable(works, previous, _ => 0)
-  expect revision.keys.filter((id, _) => id != "z") == previous
-  expect revision.changes.is_empty()
-  revision.keys["z"]
-}
+// What's added when z is the only new work.
+fn z_gets(key: Str) -> Map<Text, Text> { key_map([("z", key)]) }
 
 // z is always listed, and each of the others is tried both listed and not.
 fn de_wit_works(others: [Str]) -> List<Work> {
@@ -118,47 +111,48 @@ fn de_wit_works(others: [Str]) -> List<Work> {
 }
 
 test "a key in the old spelling uses up its letter" {
-  expect new_key(de_wit_works(["x", "y"]), [("x", "de Wit2019a"), ("y", "de Wit2019b")])
-    == "deWit2019c"
+  expect added_keys(de_wit_works(["x", "y"]), [("x", "de Wit2019a"), ("y", "de Wit2019b")])
+    == z_gets("deWit2019c")
 }
 
 test "a key in the old spelling keeps its work in the group" {
-  expect new_key(de_wit_works(["x"]), [("x", each("de Wit2019", "de Wit2019b"))]) == "deWit2019a"
+  expect added_keys(de_wit_works(["x"]), [("x", each("de Wit2019", "de Wit2019b"))])
+    == z_gets("deWit2019a")
 }
 
 test "stable mode keeps a key in the old spelling, and goes on from its letter" {
   (old_key, expected) =
     each(("van der Berg2020", "vanderBerg2020a"), ("van der Berg2020a", "vanderBerg2020b"))
   works = [work("x", "van der Berg", 2020), work("z", "van der Berg", 2020)]
-  expect new_key(works[each(0, 1)..], [("x", old_key)]) == expected
+  expect added_keys(works[each(0, 1)..], [("x", old_key)]) == z_gets(expected)
 }
 
 test "a hyphen right before a kept key's last digits is a minus sign" {
-  expect new_key([work("z", "Pseudo-Plato", -380)], [("x", "Pseudo-Plato-380a")])
-    == "PseudoPlato-380b"
-  expect new_key([work("z", "Plato", 380)], [("x", "Plato-380")]) == "Plato380"
-  expect new_key([work("z", "Plato", -380)], [("x", "Plato--380")]) == "Plato-380a"
-  expect new_key([work("z", "R-2", 19)], [("x", "R-2 19")]) == "R219a"
+  expect added_keys([work("z", "Pseudo-Plato", -380)], [("x", "Pseudo-Plato-380a")])
+    == z_gets("PseudoPlato-380b")
+  expect added_keys([work("z", "Plato", 380)], [("x", "Plato-380")]) == z_gets("Plato380")
+  expect added_keys([work("z", "Plato", -380)], [("x", "Plato--380")]) == z_gets("Plato-380a")
+  expect added_keys([work("z", "R-2", 19)], [("x", "R-2 19")]) == z_gets("R219a")
 }
 
 test "a handwritten Lee-2019a is of the year -2019, so only listing its work puts it in 2019" {
   works = [work("x", "Lee", 2019), work("z", "Lee", 2019)]
-  expect new_key(works[1..], [("x", "Lee-2019a")]) == "Lee2019"
-  expect new_key(works, [("x", "Lee-2019a")]) == "Lee2019a"
+  expect added_keys(works[1..], [("x", "Lee-2019a")]) == z_gets("Lee2019")
+  expect added_keys(works, [("x", "Lee-2019a")]) == z_gets("Lee2019a")
 }
 
 test "two kept keys that now read alike aren't a shared key" {
-  expect new_key([work("z", "O'Neil", 2018)], [("x", "O'Neil2018a"), ("y", "ONeil2018a")])
-    == "ONeil2018b"
+  expect added_keys([work("z", "O'Neil", 2018)], [("x", "O'Neil2018a"), ("y", "ONeil2018a")])
+    == z_gets("ONeil2018b")
 }
 
 test "a kept key is only respelled if it has a stem" {
-  expect new_key([work("z", "Lee", 2019)], [("x", "Lee_2019a")]) == "Lee2019b"
-  expect new_key([work("z", "Lee", 2019)], [("x", "Lee2019-a")]) == "Lee2019"
+  expect added_keys([work("z", "Lee", 2019)], [("x", "Lee_2019a")]) == z_gets("Lee2019b")
+  expect added_keys([work("z", "Lee", 2019)], [("x", "Lee2019-a")]) == z_gets("Lee2019")
 }
 
 test "a corrected work with a key in the old spelling leaves its group, but still holds that key" {
   works = [work("x", "de Wit", 2020), work("z", "de Wit", 2019)]
-  expect new_key(works, [("x", "de Wit2019a")]) == "deWit2019"
-  expect new_key(works, [("x", "de Wit2019")]) == "deWit2019a"
+  expect added_keys(works, [("x", "de Wit2019a")]) == z_gets("deWit2019")
+  expect added_keys(works, [("x", "de Wit2019")]) == z_gets("deWit2019a")
 }
