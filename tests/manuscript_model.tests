@@ -1,6 +1,7 @@
 // Compares reading and updating with a slow model, which follows the rules in README.md word for
 // word, and those in NOTES.md about empty keys and lines.
-import citekeys { Citation, Misread, MissingKeys, NumericKeys, Reading, SharedKey, Stray, WhichMap }
+import citekeys { Citation, Reading, SharedKey, Stray, WhichMap }
+import ./helpers { Outcome, key_map, update_outcome }
 
 data Span { start: Int, spelling: Text, id: Text? }
 
@@ -75,20 +76,19 @@ fn is_number(key: Str) -> Bool {
   digit_count > 0 and key.size == digit_count + if key[0] == '-' { 1 } else { 0 }
 }
 
-type Outcome =
-  | updated(Text)
-  | shared_key(Text, WhichMap?)
-  | missing(List<Citation>)
-  | numeric(List<Citation>)
-  | misread(Int)
-
 fn model_update(text: Str, old_keys: Map<Text, Text>, new_keys: Map<Text, Text>) -> Outcome {
   for (held, in_map) in [
-    (old_keys.values(), WhichMap.old_map),
-    (new_keys.values(), WhichMap.new_map),
+    (old_keys.entry_list(), WhichMap.old_map),
+    (new_keys.entry_list(), WhichMap.new_map),
   ] {
-    for at, key in held {
-      if held[..at].has(key) { return :shared_key(key, in_map) }
+    for at, second in held {
+      first = held[..at].first_where(earlier => earlier.value == second.value) else continue
+      return :shared_key(SharedKey {
+        key: second.value,
+        first_id: first.key,
+        second_id: second.key,
+        in_map,
+      })
     }
   }
 
@@ -112,19 +112,6 @@ fn model_update(text: Str, old_keys: Map<Text, Text>, new_keys: Map<Text, Text>)
     found.filter(span => not replaced.has(span)) + replaced.filter(span => not found.has(span))
   first_line = wrong.map(span => line_at(updated, span.start)).min() else return :updated(updated)
   :misread(first_line)
-}
-
-fn real_update(text: Str, old_keys: Map<Text, Text>, new_keys: Map<Text, Text>) -> Outcome {
-  updated = citekeys.update_manuscript(text, old_keys, new_keys) catch problem {
-    return match problem {
-      SharedKey(shared_key) => :shared_key(shared_key.key, shared_key.in_map)
-      MissingKeys(missing) => :missing(missing.citations)
-      NumericKeys(numeric) => :numeric(numeric.citations)
-      Misread(misread) => :misread(misread.line)
-    }
-  }
-
-  :updated(updated)
 }
 
 // Keys and manuscripts are made of the same few pieces, so that they often overlap.
@@ -152,9 +139,9 @@ type Part = piece(Piece) | key(Id) | spaced_key(Id)
 fn text_of(pieces: [Piece]) -> Text { pieces.map(piece => piece.text).join("") }
 
 fn check(text: Str, old_keys: Map<Text, Text>, new_keys: Map<Text, Text>) {
-  outcome = real_update(text, old_keys, new_keys)
+  outcome = update_outcome(text, old_keys, new_keys)
   expect outcome == model_update(text, old_keys, new_keys)
-  if outcome is not :shared_key(_, _) {
+  if outcome is not :shared_key(_) {
     expect citekeys.read_manuscript(text, old_keys) == model_reading(text, old_keys)
   }
 }
@@ -200,16 +187,16 @@ test "every pair of short keys agrees with the model" {
   first = each(keys)
   for second in keys {
     text = "{first}{second} {second}\n{first}a {second}{first}é{first} {second}"
-    both: Map<Text, Text> = Map.of_pairs([("x", first), ("y", second)])
-    check(text, both, Map.of_pairs([("x", second), ("y", first)]))
-    check(text, Map.of_pairs([("x", first)]), both)
+    both = key_map([("x", first), ("y", second)])
+    check(text, both, key_map([("x", second), ("y", first)]))
+    check(text, key_map([("x", first)]), both)
   }
 }
 
 test "every short manuscript agrees with the model" {
   // Each citation of the first is refused as a number, so the second is there to be replaced.
   w_key: Text = each("1", "1a")
-  old_keys: Map<Text, Text> = Map.of_pairs([("w", w_key), ("x", "L1a"), ("y", "a\n1"), ("z", "é")])
-  new_keys: Map<Text, Text> = Map.of_pairs([("w", "L1"), ("x", "1a"), ("y", "a L1"), ("z", "é\n")])
+  old_keys = key_map([("w", w_key), ("x", "L1a"), ("y", "a\n1"), ("z", "é")])
+  new_keys = key_map([("w", "L1"), ("x", "1a"), ("y", "a L1"), ("z", "é\n")])
   for text in all_texts(5) { check(text, old_keys, new_keys) }
 }
