@@ -1,6 +1,5 @@
+// Tests both modes of assignment. tests/names.tests has how a name is spelled.
 import ./tests/helpers { added_keys, by_id, key_map }
-
-expect [0, 1, 26, 27].map(number => suffix_letters(number)) == ["", "a", "z", "aa"]
 
 fn lee(id: Str) -> Work { Work { id, author: "Lee", year: 2019 } }
 
@@ -10,6 +9,8 @@ fn first_keys<K: Ordered, E>(
 ) -> Map<Text, Text> {
   fresh(works, Map(), sort_key).keys
 }
+
+// A fresh assignment
 
 test "letters follow the sort key, and not the order of the list" {
   months = Map.of_pairs([("bees", 9), ("moths", 2), ("wasps", 5)])
@@ -33,6 +34,8 @@ test "letters carry on past z" {
   expect keys["26"] == "Lee2019z" and keys["27"] == "Lee2019aa" and keys["28"] == "Lee2019ab"
 }
 
+expect [0, 1, 26, 27].map(number => suffix_letters(number)) == ["", "a", "z", "aa"]
+
 test "authors and years that read the same are one group" {
   works = [Work { id: "1", author: "R2", year: 19 }, Work { id: "2", author: "R", year: 219 }]
   expect first_keys(works, by_id) == key_map([("1", "R219a"), ("2", "R219b")])
@@ -49,41 +52,6 @@ test "any author and year make a key" {
 }
 
 expect first_keys([], by_id).is_empty()
-
-test "an id that's listed twice is refused" {
-  works = [lee("ants"), lee("bees"), Work { ..lee("ants"), year: 2020 }]
-  expect first_keys(works, by_id) fails RepeatedId { id: "ants" }
-  expect "{RepeatedId { id: "ants" }}" == "more than one work has the id ants"
-}
-
-data Undated { id: Text }
-
-test "a sort key's own failure reaches the caller" {
-  months = Map.of_pairs([("ants", 9)])
-  works = [lee("ants"), lee("bees")]
-  expect first_keys(works, work => months.get(work.id)
-    else fail Undated { id: work.id }) fails Undated { id: "bees" }
-}
-
-test "a sort key can be a borrowed title, a tuple or a float" {
-  titles = key_map([("ants", "Zoology"), ("bees", "Apiaries")])
-  works = [lee("ants"), lee("bees")]
-  expected = key_map([("bees", "Lee2019a"), ("ants", "Lee2019b")])
-  expect first_keys(works, work => titles[work.id][..]) == expected
-  expect first_keys(works, work => (work.year, titles[work.id])) == expected
-  expect first_keys(works, work => if work.id == "ants" { 0.0 / 0.0 } else { 1.5 }) == expected
-}
-
-test "titles sort by their bytes" {
-  titles: List<Text> = ["Part 2", "eLife", "\u{c9}tudes", "Zebrafish", "Part 10"]
-  expect first_keys(titles.map(title => lee(title)), by_id) == key_map([
-    ("Part 10", "Lee2019a"),
-    ("Part 2", "Lee2019b"),
-    ("Zebrafish", "Lee2019c"),
-    ("eLife", "Lee2019d"),
-    ("\u{c9}tudes", "Lee2019e"),
-  ])
-}
 
 test "the changes list the keys that moved, and not those that stayed or are new" {
   previous = key_map([("bees", "Lee2019a"), ("ants", "Lee2019b"), ("moths", "Lee2019c")])
@@ -102,18 +70,7 @@ test "a fresh assignment drops a work that's no longer listed, and says so" {
   ]
 }
 
-test "a previous map in which two works share a key is refused" {
-  previous = key_map([("ants", "Lee2019"), ("bees", "Lee2019")])
-  problem = SharedKey { key: "Lee2019", first_id: "ants", second_id: "bees" }
-  expect fresh([lee("ants")], previous, by_id) fails SharedKey {
-    key: "Lee2019",
-    first_id: "ants",
-    second_id: "bees",
-    in_map: none,
-  }
-
-  expect "{problem}" == "the works ants and bees both had the key Lee2019"
-}
+// Stable mode
 
 test "new works take the next letters, even if they sort before the old ones" {
   works = [lee("moths"), lee("wasps"), lee("bees"), lee("ants")]
@@ -161,15 +118,6 @@ test "stable mode only asks for the sort keys of new works" {
   expect keys == key_map([("old", "Lee2019"), ("bees", "Lee2019a"), ("ants", "Lee2019b")])
 }
 
-test "stable mode refuses a repeated id or a shared key" {
-  expect stable(
-    [lee("ants"), lee("ants")],
-    key_map([("ants", "Lee2019")]),
-    by_id,
-  ) fails RepeatedId { id: "ants" }
-  expect stable([], key_map([("ants", "X"), ("bees", "X")]), by_id) fails SharedKey { key: "X", .. }
-}
-
 test "in stable mode, new works follow a pair of month and title, and ties follow the list" {
   dates: Map<Text, (Int, Text)> = Map.of_pairs([
     ("wasps", (10, "Nests")),
@@ -190,22 +138,26 @@ test "in stable mode, new works follow a pair of month and title, and ties follo
   ])
 }
 
-fn no_date(work: Work) -> Int { fail Undated { id: work.id } }
+// Kinds of sort key
 
-test "a sort key's failure stops either mode, even if there's only one work to sort" {
-  previous = key_map([("old", "Lee2019")])
-  expect stable([lee("old"), lee("ants")], previous, no_date) fails Undated { id: "ants" }
-  expect fresh([lee("old")], previous, no_date) fails Undated { id: "old" }
-  expect stable([lee("old")], previous, no_date).keys == previous
+test "a sort key can be a borrowed title, a tuple or a float" {
+  titles = key_map([("ants", "Zoology"), ("bees", "Apiaries")])
+  works = [lee("ants"), lee("bees")]
+  expected = key_map([("bees", "Lee2019a"), ("ants", "Lee2019b")])
+  expect first_keys(works, work => titles[work.id][..]) == expected
+  expect first_keys(works, work => (work.year, titles[work.id])) == expected
+  expect first_keys(works, work => if work.id == "ants" { 0.0 / 0.0 } else { 1.5 }) == expected
 }
 
-test "bad input is refused before the sort key is asked" {
-  twice = [lee("ants"), lee("ants")]
-  shared_key = key_map([("bees", "X"), ("moths", "X")])
-  expect stable(twice, Map(), no_date) fails RepeatedId { id: "ants" }
-  expect fresh(twice, Map(), no_date) fails RepeatedId { id: "ants" }
-  expect stable([lee("ants")], shared_key, no_date) fails SharedKey { key: "X", .. }
-  expect fresh([lee("ants")], shared_key, no_date) fails SharedKey { key: "X", .. }
+test "titles sort by their bytes" {
+  titles: List<Text> = ["Part 2", "eLife", "\u{c9}tudes", "Zebrafish", "Part 10"]
+  expect first_keys(titles.map(title => lee(title)), by_id) == key_map([
+    ("Part 10", "Lee2019a"),
+    ("Part 2", "Lee2019b"),
+    ("Zebrafish", "Lee2019c"),
+    ("eLife", "Lee2019d"),
+    ("\u{c9}tudes", "Lee2019e"),
+  ])
 }
 
 test "sort keys that have a NaN in them go last, in the order of the list" {
@@ -263,4 +215,61 @@ test "sort keys of types that no proof covers give the same letters as their ran
       [Rating { stars: 1, score: nan }, Rating { stars: 0, score: nan }],
     ])
   }
+}
+
+// Refusals, and sort keys that fail
+
+test "an id that's listed twice is refused" {
+  works = [lee("ants"), lee("bees"), Work { ..lee("ants"), year: 2020 }]
+  expect first_keys(works, by_id) fails RepeatedId { id: "ants" }
+  expect "{RepeatedId { id: "ants" }}" == "more than one work has the id ants"
+}
+
+test "a previous map in which two works share a key is refused" {
+  previous = key_map([("ants", "Lee2019"), ("bees", "Lee2019")])
+  problem = SharedKey { key: "Lee2019", first_id: "ants", second_id: "bees" }
+  expect fresh([lee("ants")], previous, by_id) fails SharedKey {
+    key: "Lee2019",
+    first_id: "ants",
+    second_id: "bees",
+    in_map: none,
+  }
+
+  expect "{problem}" == "the works ants and bees both had the key Lee2019"
+}
+
+test "stable mode refuses a repeated id or a shared key" {
+  expect stable(
+    [lee("ants"), lee("ants")],
+    key_map([("ants", "Lee2019")]),
+    by_id,
+  ) fails RepeatedId { id: "ants" }
+  expect stable([], key_map([("ants", "X"), ("bees", "X")]), by_id) fails SharedKey { key: "X", .. }
+}
+
+data Undated { id: Text }
+
+fn no_date(work: Work) -> Int { fail Undated { id: work.id } }
+
+test "a sort key's own failure reaches the caller" {
+  months = Map.of_pairs([("ants", 9)])
+  works = [lee("ants"), lee("bees")]
+  expect first_keys(works, work => months.get(work.id)
+    else fail Undated { id: work.id }) fails Undated { id: "bees" }
+}
+
+test "a sort key's failure stops either mode, even if there's only one work to sort" {
+  previous = key_map([("old", "Lee2019")])
+  expect stable([lee("old"), lee("ants")], previous, no_date) fails Undated { id: "ants" }
+  expect fresh([lee("old")], previous, no_date) fails Undated { id: "old" }
+  expect stable([lee("old")], previous, no_date).keys == previous
+}
+
+test "bad input is refused before the sort key is asked" {
+  twice = [lee("ants"), lee("ants")]
+  shared_key = key_map([("bees", "X"), ("moths", "X")])
+  expect stable(twice, Map(), no_date) fails RepeatedId { id: "ants" }
+  expect fresh(twice, Map(), no_date) fails RepeatedId { id: "ants" }
+  expect stable([lee("ants")], shared_key, no_date) fails SharedKey { key: "X", .. }
+  expect fresh([lee("ants")], shared_key, no_date) fails SharedKey { key: "X", .. }
 }

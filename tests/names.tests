@@ -1,4 +1,4 @@
-// Tests how an author's name is spelled in a key.
+// Tests how an author's name is spelled in a key, and then the keys that are spelled another way.
 import citekeys { Change, Work, fresh, stable, update_manuscript }
 import ./helpers { added_keys, key_map }
 
@@ -86,6 +86,8 @@ test "names that are spelled the same in a key are one group" {
 test "a hyphen at the end of a name isn't a year's minus sign" {
   check_keys([("Plato-", 380, "Plato380"), ("Plato", -380, "Plato-380")])
 }
+
+// Keys in the old spelling, and handwritten ones
 
 test "a fresh assignment respells an old key, and an update carries that into the text" {
   works = [work("x", "van der Berg", 2020), work("y", "Lee", 2019)]
