@@ -2,60 +2,28 @@
 // timed against an update with short keys, which takes a second or two.
 import citekeys { read_manuscript, update_manuscript }
 import random
-
-const count = 200_000
-const size = 10_000_000
-
-fn check(is_right: Bool, what: Str) {
-  if not is_right { panic("wrong at size: {what}") }
-}
-
-fn keys_by(key_of: fn(Int) -> Text) -> Map<Text, Text> {
-  Map.of_pairs(List.filled_by(count, n => ("{n}", key_of(n))))
+import /test/support/at_size {
+  Limit, check, check_call, check_rotation, keys_by, scattered_ids, size,
 }
 
 fn time_with_short_keys() -> Duration {
   keys = keys_by(n => "L{n}")
-  text = List.filled_by(size / 8, n => "L{n * 7919 % count}").join("\n")
+  text = at_size.citing(scattered_ids(size / 8), keys)
   started = Clock.monotonic()
   check(update_manuscript(text, keys, keys) == text, "short keys")
   Clock.monotonic() - started
 }
 
-// A busy machine can slow any one call, so a call that's late is tried again.
-fn check_call<E>(what: Str, limit: Duration, is_right: fn() -> Bool fails E) fails E {
-  for _ in 0..3 {
-    started = Clock.monotonic()
-    check(is_right(), what)
-    took = Clock.monotonic() - started
-    Console.print("{what}: {took.ms()} ms, of {limit.ms()} allowed")
-    if took < limit { return }
-  }
-
-  panic("too slow: {what}")
-}
+fn limit_of(time: Duration) -> Limit { Limit { time, tries: 3 } }
 
 fn numbered_key(n: Int) -> Text { "{"x".repeat(244)}{n.zero_pad(6)}2019" }
 
-// Each work takes the next one's key.
-fn check_numbered_keys(limit: Duration) {
+fn check_numbered_keys(limit: Limit) {
   old_keys = keys_by(numbered_key)
-  new_keys = keys_by(n => numbered_key((n + 1) % count))
+  new_keys = at_size.rotated_keys_by(numbered_key)
   check_call("reading hi", limit, () => read_manuscript("hi", old_keys).uncited == old_keys.keys())
   check_call("updating hi", limit, () => update_manuscript("hi", old_keys, new_keys) == "hi")
-
-  text = List.filled_by(39_000, numbered_key).join("\n")
-  updated = List.filled_by(39_000, n => numbered_key(n + 1)).join("\n")
-  check_call(
-    "reading 39,000 keys",
-    limit,
-    () => read_manuscript(text, old_keys).citations.size == 39_000,
-  )
-  check_call(
-    "updating 39,000 keys",
-    limit,
-    () => update_manuscript(text, old_keys, new_keys) == updated,
-  )
+  check_rotation("39,000 keys", limit, List.filled_by(39_000, n => "{n}"), numbered_key)
 }
 
 // Random words, with spaces, punctuation and digits among them.
@@ -67,23 +35,8 @@ fn drawn_text(text_size: Int, seed: u64) -> Text {
   text
 }
 
-// The manuscript cites the works out of order, and each work takes the next one's key.
-fn check_cited(what: Str, limit: Duration, key_of: fn(Int) -> Text) {
-  old_keys = keys_by(key_of)
-  new_keys = keys_by(n => key_of((n + 1) % count))
-  ids = List.filled_by(size / 301, n => "{n * 7919 % count}")
-  text = ids.map(id => old_keys[id]).join("\n")
-  updated = ids.map(id => new_keys[id]).join("\n")
-  check_call(
-    "reading {what}",
-    limit,
-    () => read_manuscript(text, old_keys).citations.map(cited => cited.id) == ids,
-  )
-  check_call("updating {what}", limit, () => update_manuscript(text, old_keys, new_keys) == updated)
-}
-
 // The keys keep their works, so the text has to come back as it was.
-fn check_kept(what: Str, limit: Duration, text: Str, key_of: fn(Int) -> Text) {
+fn check_kept(what: Str, limit: Limit, text: Str, key_of: fn(Int) -> Text) {
   keys = keys_by(key_of)
   check_call("updating {what}", limit, () => update_manuscript(text, keys, keys) == text)
 }
@@ -91,30 +44,40 @@ fn check_kept(what: Str, limit: Duration, text: Str, key_of: fn(Int) -> Text) {
 // Keys of up to 300 bytes have to be quick however much they share with each other or the text.
 fn check_drawn_keys(usual: Duration) {
   words = drawn_text(size + 300, seed: 1)
-  check_cited(
+  limit = limit_of(usual * 4)
+  ids = scattered_ids(size / 301)
+  check_rotation(
     "keys that share nothing",
-    usual * 4,
+    limit,
+    ids,
     n => "{words[n * 50..n * 50 + 290 - n % 40]}{n.zero_pad(6)}2019",
   )
-  check_cited(
+  check_rotation(
     "keys that differ at any one place",
-    usual * 4,
+    limit,
+    ids,
     n => "{words[..n % 289]}#{n.zero_pad(6)}{words[n % 289..289]}2019",
   )
   check_kept(
     "near misses",
-    usual * 4,
+    limit,
     "a ".repeat(size / 2),
     n => "{"a ".repeat(n % 146)}b{n}{" a".repeat(146 - n % 146)}",
   )
 
   // This is far harder, since every key is in the text, where it overlaps several others.
-  check_kept("keys that overlap", usual * 8, words[..size], n => "{words[n * 50..n * 50 + 300]}")
+  check_kept(
+    "keys that overlap",
+    limit_of(usual * 8),
+    words[..size],
+    n => "{words[n * 50..n * 50 + 300]}",
+  )
 
   // Longer keys have to work too.
-  check_cited(
+  check_rotation(
     "some keys of 20 KB",
-    usual * 4,
+    limit,
+    ids,
     n => "{words[n..n + if n % 100 == 0 { 20_000 } else { 0 }]}Lee{n}",
   )
 }
@@ -122,5 +85,5 @@ fn check_drawn_keys(usual: Duration) {
 fn main() {
   usual = time_with_short_keys()
   check_drawn_keys(usual)
-  check_numbered_keys(limit: usual * 2)
+  check_numbered_keys(limit_of(usual * 2))
 }

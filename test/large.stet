@@ -2,12 +2,7 @@
 // started again from "a" for each work would take hours on the first. Then it tries names that have
 // much to leave out.
 import citekeys { Work }
-
-const count = 200_000
-
-fn check(is_right: Bool, what: Str) {
-  if not is_right { panic("wrong at size: {what}") }
-}
+import ./support/at_size { check, count }
 
 fn position(work: Work) -> Int { work.id.to_int() else panic("each id is a number") }
 
