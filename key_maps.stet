@@ -1,4 +1,4 @@
-// Refuses a map from ids to keys in which two works share a key, and otherwise turns it round.
+// Refuses a map from ids to keys in which two works share a key, or finds who holds each key.
 
 // One of the two maps that an update is given.
 pub type WhichMap = old_map | new_map
