@@ -31,8 +31,6 @@ pub fn longest_matches(patterns: [List<u16>], text: [u16]) -> List<Size> {
   spec trie = matcher.trie
   var sizes = List<Size>.filled(text.size, 0), node: Size = 0
   for at, symbol in reverse text {
-    invariant identical(matcher.trie, trie) and matcher.is_linked[node]
-
     // This is what the search keeps track of.
     invariant is_longest_tail(trie, node, text[at..])
 

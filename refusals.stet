@@ -105,7 +105,6 @@ fn refuse_misreading(
   claim if fails Misread(problem) { is_first_misread_line(problem.line, updated, written, found) }
 
   if text_spans.first_difference(written, scan(updated, new_keys, new_holders).spans) is some(at) {
-    prove is_first_misread_line(mentions.line_at(updated, at), updated, written, found)
     fail Misread { line: 1 + updated.bytes.first_items(at).count(byte => byte == '\n') }
   }
 }

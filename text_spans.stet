@@ -33,7 +33,8 @@ pub fn splice(text: Str, replacements: [Replacement]) -> (Text, List<Span>) {
   for at, replacement in replacements {
     invariant spans.size == at and done == end_of(before[..at])
     invariant spliced.size == end_of(spans)
-    invariant are_in_order(spliced, spans)
+
+    // What has been written so far is the old gaps, with the replacements between them.
     invariant every i in 0..at { gap(spliced, spans, i) == gap(text, before, i) }
     invariant every i in 0..at { is_written_at(spliced, replacements[i].text, spans[i]) }
 
